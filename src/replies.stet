@@ -1,0 +1,13 @@
+// The text of each reply.
+import ./press { Press }
+import ./protocol { BadLine }
+
+pub fn status(press: Press) -> Text { "ok limit={press.limit}\n" }
+
+pub fn bad_line(problem: BadLine) -> Text {
+  match problem {
+    :unknown => "error unknown: that isn't a command\n"
+    :syntax(expected) => "error syntax: expected {expected}\n"
+    :range(allowed) => "error range: {allowed}\n"
+  }
+}

@@ -7,6 +7,10 @@ pub type Percent = Decimal(1)
 pub type MmPerMinute = Decimal(3)
 pub type NewtonsPerSecond = Decimal(3)
 
+// The press moves and reads its load cell once in each tick of simulated time.
+pub const tick: Seconds = 0.01
+pub const ticks_per_minute = 6000
+
 // How far the crosshead can travel.
 pub const stroke: Mm = 100
 

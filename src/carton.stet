@@ -1,0 +1,128 @@
+// A made-up carton: a spring that dents whenever it's pushed past its strength, and creeps.
+//
+//   force |         buckle       peak
+//         |            /\       /\
+//         |           /   \   /    \
+//         |          /     dip       \
+//         |         /                  \________ wreck
+//         | slack__/
+//         +----------------------------------------- deflection
+import ./units { Force, Mm, MmPerMinute, Newtons, Percent, Position, give, spring_force }
+
+pub const max_stiffness = 5000
+
+pub type Slack = Mm where 0 <= it <= 20
+pub type WallStiffness = Int where 10 <= it <= max_stiffness
+pub type Strength = Newtons where 100 <= it <= 20_000
+pub type Dip = Percent where 0 <= it <= 75
+pub type Creep = MmPerMinute where 0 <= it <= 1
+
+pub data Design {
+  slack: Slack,              // how far the flaps flatten before the walls take the load
+  stiffness: WallStiffness,  // in N/mm
+  buckle: Strength,          // the force at which the walls first bow
+  dip: Dip,                  // how much of that force is lost before the corners take over
+  peak: Strength,            // the force at which the corners fail
+  creep: Creep,              // how fast it would creep under the most that it can bear
+}
+
+pub table preset(name: Str) -> Design? {
+  "mailer"      => Design { slack: 1, stiffness: 150, buckle: 500, dip: 0, peak: 700, creep: 0.3 }
+  "single-wall" => single_wall
+  "double-wall" => Design { slack: 3, stiffness: 900, buckle: 4200, dip: 15, peak: 6500, creep: 0.2 }
+  "damp"        => Design { slack: 2, stiffness: 300, buckle: 1000, dip: 5, peak: 1500, creep: 1 }
+  "crate"       => Design { slack: 0.5, stiffness: 5000, buckle: 18_000, dip: 0, peak: 20_000, creep: 0 }
+  else          => none
+}
+
+pub const single_wall: Design = Design {
+  slack: 2,
+  stiffness: 500,
+  buckle: 1800,
+  dip: 8,
+  peak: 3000,
+  creep: 0.3,
+}
+
+// A corner of the curve that's drawn above.
+data Knot { deflection: Mm, force: Force }
+
+fn Design.knots(self) -> [Knot; 6] {
+  seating = share(@buckle, 2)
+  seated = Knot { deflection: @slack + give(seating, @stiffness), force: seating }
+  buckled = Knot { deflection: @slack + give(@buckle, @stiffness), force: @buckle }
+  dipped = buckled.on_to(share(@buckle, 100 - @dip), @stiffness)
+  peaked = dipped.on_to(@peak, @stiffness)
+  wrecked = peaked.on_to(share(@peak, 20), @stiffness)
+  [Knot { deflection: 0, force: 0 }, seated, buckled, dipped, peaked, wrecked]
+}
+
+fn share(force: Force, percent: Percent) -> Force {
+  require 0 <= percent <= 100
+
+  Newtons.units(force.units * percent.units / 1000)
+}
+
+// Once the walls have bowed, the force rises and falls at half of the carton's stiffness.
+fn Knot.on_to(self, force: Force, stiffness: WallStiffness) -> Knot {
+  Knot { deflection: @deflection + give((force - @force).abs(), stiffness) * 2, force }
+}
+
+pub type Carton {
+  design: Design,
+  knots: [Knot; 6],
+
+  // How much shorter the carton is than when it was new.
+  pub readonly dent: Position = 0,
+
+  // Creep that hasn't yet added up to a nanometre of dent.
+  crept_picometres: Picometres = 0,
+}
+  // A dent never comes out.
+  claim every method { @dent >= old @dent }
+
+type Picometres = Int where 0 <= it < 1000
+
+pub fn Carton.new(design: Design) -> Carton { Carton { design, knots: design.knots() } }
+
+// The most that the carton can bear at this deflection.
+fn Carton.strength_at(self, deflection: Position) -> Force {
+  var from = @knots[0]
+  for to in @knots[1..] {
+    if deflection < to.deflection {
+      rise = (to.force - from.force).units * (deflection - from.deflection).units
+      return from.force + Newtons.units(rise / (to.deflection - from.deflection).units)
+    }
+
+    from = to
+  }
+
+  from.force
+}
+
+// How hard the carton would push back on a plate at this deflection.
+pub fn Carton.force_at(self, deflection: Position) -> Force {
+  if deflection <= @dent { return 0 }
+  min(spring_force(deflection - @dent, @design.stiffness), @strength_at(deflection))
+}
+
+// Spends one tick under a plate at this deflection.
+pub fn Carton.bear(edit self, deflection: Position) {
+  if deflection <= @dent { return }
+  force = @force_at(deflection)
+
+  // `give` rounds down. Without the extra nanometre, denting would itself take off a little force.
+  spring_back = give(@strength_at(deflection), @design.stiffness) + Mm.units(1)
+  crushed = max(@dent, deflection - spring_back)
+
+  crept = @crept_picometres + @design.picometres_per_tick(force)
+  @crept_picometres = crept % 1000
+  @dent = min(crushed + Mm.units(crept / 1000), deflection)
+}
+
+// Creep goes with the fourth power of the load, so half the load creeps a sixteenth as fast.
+fn Design.picometres_per_tick(self, force: Force) -> Int {
+  var rate = @creep.units * 1_000_000 / units.ticks_per_minute
+  for _ in 0..4 { rate = rate * force.units / max(@buckle, @peak).units }
+  rate
+}

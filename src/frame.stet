@@ -1,0 +1,93 @@
+// The press's hardware: a crosshead that drives the upper plate, a load cell, and the overload
+// interlock. No other module can move the crosshead, so nothing gets around the interlock.
+import ./carton { Carton, Design }
+import ./units { Force, Mm, Newtons, Position, stroke }
+
+// In N/mm. The frame is a spring too, so the plate goes less far than the crosshead does.
+pub const stiffness = 10_000
+
+// The furthest that the crosshead goes in one tick, which makes 600 mm/min.
+pub const max_travel: Mm = 0.1
+
+pub type Limit = Newtons where 1 <= it <= 10_000
+
+pub type Frame {
+  pub readonly position: Position = 0,
+  pub readonly force: Force = 0,
+  pub readonly limit: Limit = 10_000,
+  pub readonly is_overloaded: Bool = false,
+  pub readonly carton: Carton,
+}
+  // A force that's over the limit has always tripped the interlock.
+  claim if @force > @limit { @is_overloaded }
+
+  // Nothing else trips it, and only a reset clears it.
+  claim every method {
+    if @is_overloaded { old @is_overloaded or @force > @limit }
+  }
+  claim every method except [reset] {
+    if old @is_overloaded { @is_overloaded }
+  }
+
+  // An overloaded press never goes further down.
+  claim every method {
+    if old @is_overloaded { @position <= old @position }
+  }
+
+pub fn Frame.new(design: Design) -> Frame { Frame { carton: Carton(design) } }
+
+// Spends one tick moving as much of `travel` as the press can. Down is positive.
+pub fn Frame.drive(edit self, travel: Mm) {
+  // Backing off is always allowed, and only the motor's speed and the top of the stroke limit it.
+  claim if travel <= 0 {
+    @position == max(old @position + max(travel, -max_travel), 0)
+  }
+
+  claim if travel > 0 and not old @is_overloaded {
+    @position == min(old @position + min(travel, max_travel), stroke)
+  }
+
+  most_down: Mm = if @is_overloaded { 0 } else { max_travel }
+  @position = (@position + travel.clamp(-max_travel, most_down)).clamp(0, stroke)
+
+  plate = plate_position(@carton, @position)
+  @force = @carton.force_at(plate)
+  @carton.bear(plate)
+  if @force > @limit { @is_overloaded = true }
+}
+
+// Finds where the plate really is, which is where the carton's deflection and the frame's flex add
+// up to the crosshead's travel. No carton softens as steeply as the frame is stiff, so there's just
+// one such place.
+fn plate_position(carton: Carton, crosshead: Position) -> Position {
+  var low: Position = 0, high: Position = crosshead
+  while low < high {
+    middle = Mm.units((low.units + high.units + 1) / 2)
+    if middle + flex(carton.force_at(middle)) <= crosshead {
+      low = middle
+    } else {
+      high = middle - Mm.units(1)
+    }
+  }
+
+  low
+}
+
+fn flex(force: Force) -> Mm { units.give(force, stiffness) }
+
+// The carton's deflection, as the press works it out from its two sensors.
+pub fn Frame.deflection(self) -> Mm { @position - flex(@force) }
+
+pub fn Frame.set_limit(edit self, limit: Limit) {
+  @limit = limit
+  if @force > limit { @is_overloaded = true }
+}
+
+// Clears an overload, unless the force is still over the limit.
+pub fn Frame.reset(edit self) { @is_overloaded = @force > @limit }
+
+pub fn Frame.load(edit self, design: Design) {
+  require @position == 0
+
+  @carton = Carton(design)
+}

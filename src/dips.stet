@@ -1,0 +1,83 @@
+// Follows a test's force, and tells a harmless buckle from a collapse.
+//
+// Force also falls when the press eases off, or holds still while the carton relaxes. That says
+// nothing about the carton's strength, so a dip is only the force that's lost while the press
+// pushes. A dip that's interrupted is taken up again by the next push.
+import ./units { Force, Newtons, Percent }
+
+pub type Threshold = Percent where 1 <= it <= 100
+
+// A dip that the carton recovered from.
+pub data Buckle { force: Force, depth: Newtons }
+
+// A dip that's shallower than this isn't worth reporting as a buckle.
+const least_buckle: Threshold = 1
+
+pub type Dips {
+  pub readonly threshold: Threshold,
+  pub readonly force: Force = 0,
+  pub readonly peak: Force = 0,
+  pub readonly first_buckle: Buckle? = none,
+
+  // The highest force of the present push.
+  crest: Force = 0,
+
+  // What earlier pushes lost, and the carton hasn't won back.
+  earlier_loss: Force = 0,
+
+  // The deepest that the dip has been since the peak.
+  deepest: Force = 0,
+}
+  claim @force <= @crest and @crest + @earlier_loss <= @peak
+
+pub fn Dips.new(threshold: Threshold) -> Dips {
+  claim result.threshold == threshold and result.peak == 0 and result.dip() == 0
+
+  Dips { threshold }
+}
+
+// How much strength the carton has lost since its peak.
+pub fn Dips.dip(self) -> Force { @earlier_loss + (@crest - @force) }
+
+pub fn Dips.observe(edit self, force: Force, is_pushing: Bool) {
+  claim @force == force and @peak == max(old @peak, force) and @threshold == old @threshold
+
+  // The dip only grows by force that's lost under a push.
+  claim @dip() <= old @dip() + if is_pushing { max(old @force - force, 0) } else { 0 }
+
+  // All of that force counts.
+  claim if is_pushing and force <= old @force { @dip() == old @dip() + (old @force - force) }
+
+  // So in one unbroken push, the dip is simply the drop from the peak.
+  claim if is_pushing and old @dip() == old @peak - old @force { @dip() == @peak - force }
+
+  // Easing off or holding still never makes a sound carton count as collapsed.
+  claim if not is_pushing and not old @has_collapsed() { not @has_collapsed() }
+
+  if force > @peak {
+    if @first_buckle is none and reaches(@deepest, least_buckle, @peak) {
+      @first_buckle = Buckle { force: @peak, depth: @deepest }
+    }
+
+    @peak = force
+    @deepest = 0
+  }
+
+  loss = if is_pushing { @earlier_loss } else { @dip() }
+  @crest = if is_pushing { max(@crest, force) } else { force }
+  @earlier_loss = min(loss, @peak - @crest)
+  @force = force
+  @deepest = max(@deepest, @dip())
+}
+
+pub fn Dips.has_collapsed(self) -> Bool {
+  // A carton hasn't collapsed while its force is closer to the peak than the threshold.
+  claim if (@peak - @force).units * 1000 < @threshold.units * @peak.units { not result }
+  claim result == (@peak > 0 and @dip().units * 1000 >= @threshold.units * @peak.units)
+
+  reaches(@dip(), @threshold, @peak)
+}
+
+fn reaches(dip: Force, threshold: Threshold, peak: Force) -> Bool {
+  dip > 0 and dip * 1000 >= peak * threshold.units
+}

@@ -1,0 +1,117 @@
+// The control loop, which works out how far to move the crosshead in each tick of a ramp or a hold.
+// Like a real one, it knows only what the press's sensors read, and nothing about the carton.
+import ./carton
+import ./frame
+import ./units { Force, Mm, MmPerMinute, Newtons, NewtonsPerSecond, Position, Seconds, tick }
+
+pub type Load = Newtons where 0 <= it <= 10_000
+pub type Speed = MmPerMinute where 0.001 <= it <= 600
+pub type LoadRate = NewtonsPerSecond where 0.001 <= it <= 5000
+pub type Period = Seconds where tick <= it <= 31_536_000
+
+pub type Mode = position | force
+
+// One stretch of a test, in one mode and one direction.
+pub type Leg =
+  | ramp_position(to: Position, speed: Speed)
+  | ramp_force(to: Load, rate: LoadRate)
+  | hold(mode: Mode, period: Period)
+
+// A force counts as reached this close to its target. Creep keeps it up to 0.6 N short.
+const force_tolerance: Newtons = 1
+
+// The loop assumes the stiffest carton, in series with the frame, so that it never overshoots.
+const assumed_stiffness =
+  (carton.max_stiffness * frame.stiffness).ceil_div(carton.max_stiffness + frame.stiffness)
+
+pub type Servo {
+  leg: Leg,
+
+  // Whether the leg is meant to press on the carton, and not to ease off or stand still.
+  pub readonly squeezes: Bool,
+
+  // The force that the loop is aiming for in this tick, if it controls force.
+  setpoint: Force,
+
+  elapsed: Seconds = 0,
+
+  // The part of a ramp's progress that's still too small to apply.
+  remainder: Remainder = 0,
+}
+
+type Remainder = Int where 0 <= it < units.ticks_per_minute
+
+// Every leg starts from where the press is, so that a change of mode causes no jolt.
+pub fn Servo.new(leg: Leg, position: Position, force: Force) -> Servo {
+  squeezes = match leg {
+    :ramp_position(to, _) => to > position
+    :ramp_force(to, _) => to > force
+    :hold(mode, _) => mode is :force
+  }
+
+  Servo { leg, squeezes, setpoint: force }
+}
+
+// Starts the next leg. It keeps a setpoint that was reached, so that a hold after a ramp to 500 N
+// holds 500 N, and not the 499 N at which the ramp ended.
+pub fn Servo.followed_by(self, leg: Leg, position: Position, force: Force) -> Servo {
+  was_reached = @controls_force() and (@setpoint - force).abs() <= force_tolerance
+  Servo(leg, position, if was_reached { @setpoint } else { force })
+}
+
+pub fn Servo.controls_force(self) -> Bool { @leg is :ramp_force(_, _) | :hold(:force, _) }
+
+// How far down the crosshead should go in the next tick.
+pub fn Servo.next_travel(edit self, position: Position, force: Force) -> Mm {
+  match @leg {
+    :ramp_position(to, speed) => {
+      stride = Mm.units(@share_of_tick(per_minute: speed.units * 1000))
+      (to - position).clamp(-stride, stride)
+    }
+    :ramp_force(to, rate) => {
+      // The setpoint waits for a force that's lagging, as it does in thin air or in a buckle.
+      // Otherwise it would run far ahead, and the plate would slam into the carton.
+      lead = if @squeezes { @setpoint - force } else { force - @setpoint }
+      if lead < max_lead(rate) {
+        stride = Newtons.units(@share_of_tick(per_minute: rate.units * 60))
+        @setpoint += (to - @setpoint).clamp(-stride, stride)
+      }
+
+      @travel_to_setpoint(force)
+    }
+    :hold(mode, _) => {
+      @elapsed += tick
+      if mode is :force { @travel_to_setpoint(force) } else { 0 }
+    }
+  }
+}
+
+// Half a second of the ramp, and enough besides to get a slow ramp through the slack.
+fn max_lead(rate: LoadRate) -> Newtons { Newtons.units(rate.units / 2) + 10 }
+
+fn Servo.share_of_tick(edit self, per_minute: Size) -> Size {
+  total = per_minute + @remainder
+  @remainder = total % units.ticks_per_minute
+  total / units.ticks_per_minute
+}
+
+fn Servo.travel_to_setpoint(self, force: Force) -> Mm {
+  Mm.units((@setpoint - force).units * 1000 / assumed_stiffness)
+}
+
+// Whether a fall in force would be the carton's doing, after a tick that moved the crosshead by
+// `travel`. Even a ramp that eases off is pushing if the carton sinks away from under it.
+pub fn Servo.is_pushing(self, travel: Mm, force: Force) -> Bool {
+  travel >= 0 and (@squeezes or (@controls_force() and force < @setpoint - force_tolerance))
+}
+
+pub fn Servo.is_done(self, position: Position, force: Force) -> Bool {
+  match @leg {
+    :ramp_position(to, _) => position == to
+    :ramp_force(to, _) => {
+      shortfall = if @squeezes { to - force } else { force - to }
+      @setpoint == to and shortfall <= force_tolerance
+    }
+    :hold(_, period) => @elapsed >= period
+  }
+}

@@ -1,0 +1,97 @@
+import ./carton { Design, single_wall }
+
+const steady: Design = Design { ..single_wall, creep: 0 }
+const damp: Design = Design { ..single_wall, creep: 1 }
+const crush: Step = :once(:ramp_position(100, 60))
+
+fn run_on(edit frame: Frame, take steps: List<Step>, threshold: Threshold = 20) -> Run {
+  var run = Run(Plan { steps, settings: Settings { threshold } }, frame)
+  while run.ending is none { run.tick(edit frame) }
+  run
+}
+
+fn run_with(design: Design, take steps: List<Step>, threshold: Threshold = 20) -> Run {
+  var frame = Frame(design)
+  run_on(edit frame, steps, threshold)
+}
+
+test "a crush goes through the buckle, and ends at the collapse" {
+  run = run_with(steady, [each(crush, :once(:ramp_force(5000, 100)))])
+  expect run.ending == :collapse
+  expect 2997 < run.dips.peak <= 3000 and 2380 < run.dips.force <= 2400
+  expect (run.peak_deflection - 11.552).abs() < 0.011
+  expect run.dips.first_buckle is some(buckle)
+    and 1797 < buckle.force <= 1800
+    and 135 < buckle.depth <= 144
+}
+
+test "the threshold decides whether a dip of 8% is a collapse" {
+  expect run_with(steady, [crush], threshold: 8.1).dips.peak > 2990
+  expect run_with(steady, [crush], threshold: 7.8).dips.peak <= 1800
+}
+
+test "a cycle runs its legs the given number of times" {
+  run = run_with(steady, [:cycle(:ramp_position(5, 600), :ramp_position(0, 300), 3)])
+  expect run.ending == :completed and run.time == 4.5
+}
+
+test "unloading and relaxing aren't a collapse, however much force they take off" {
+  easing: Step = each(
+    :cycle(:ramp_force(0, 5000), :ramp_force(2500, 5000), 5),
+    :cycle(:ramp_position(0, 600), :ramp_position(10, 600), 5),
+    :once(:hold(:position, 120)),
+    :once(:ramp_force(2400, 2)),  // This is so slow that creep keeps the crosshead going down.
+  )
+  steps: List<Step> = [:once(:ramp_force(2500, 500)), easing, :once(:hold(:force, 10))]
+  expect run_with(Design { ..damp, dip: 0 }, steps, threshold: 1).ending == :completed
+}
+
+test "a carton creeps to collapse under a load that it bore at first" {
+  holding: Leg = each(:hold(:force, 3600), :ramp_force(0, 0.1))
+  run = run_with(damp, [:once(:ramp_force(2700, 500)), :once(holding)])
+  expect run.ending == :collapse and run.step == 1 and 200 < run.time < 300
+}
+
+test "a collapse is found when it's spread over many small pushes" {
+  pause: Leg = each(:hold(:position, 1), :ramp_position(0, 600))
+  var steps = List<Step>()
+  for depth in 1..30 {
+    steps += [:once(:ramp_position(Mm(depth), 600)), :once(pause)]
+  }
+
+  run = run_with(single_wall, steps)
+  expect run.ending == :collapse and 2350 < run.dips.force <= 2400
+}
+
+test "a force that can't be reached ends the test at the bottom of the stroke" {
+  run = run_with(steady, [:once(:ramp_force(5000, 1000))], threshold: 100)
+  expect run.ending == :end_of_stroke
+}
+
+test "after an overload, a test may back off but ends when it would push again" {
+  var frame = Frame(single_wall)
+  frame.set_limit(1000)
+  expect run_on(edit frame, [crush]).ending == :overload
+  expect 1000 < frame.force < 1005
+
+  backing_off: Leg = each(:ramp_position(3, 60), :ramp_force(400, 100))
+  run = run_on(edit frame, [:once(backing_off), crush])
+  expect run.ending == :overload and run.step == 1 and frame.force < 500
+}
+
+type Move = to_position(Tenths) | to_force(Tenths) | hold(servo.Mode)
+type Tenths = Int where 0 <= it <= 10
+
+fn Move.step(self) -> Step {
+  match self {
+    :to_position(tenths) => :once(:ramp_position(Mm(tenths), 300))
+    :to_force(tenths) => :once(:ramp_force(units.Newtons(tenths * 270), 2000))
+    :hold(mode) => :once(:hold(mode, 1))
+  }
+}
+
+test "no sequence makes a dip of 8% into one of 9%, or hides the real collapse" (moves: [Move; 8]) {
+  run = run_with(single_wall, moves.map(move => move.step()) + [crush], threshold: 9)
+  expect run.ending == :collapse and run.step == moves.size
+  expect 2990 < run.dips.peak <= 3000 and 2715 < run.dips.force <= 2730
+}

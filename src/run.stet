@@ -1,6 +1,7 @@
 // One test: it follows a plan's steps a tick at a time, and decides when it's over.
 import ./dips { Dips, Threshold }
 import ./frame { Frame }
+import ./gauge { Gauge }
 import ./servo { Leg, Period, Servo }
 import ./units { Mm, Seconds, stroke, tick }
 
@@ -31,6 +32,7 @@ pub type Run {
   pub readonly servo: Servo,
   pub readonly time: Seconds = 0,
   pub readonly dips: Dips,
+  pub readonly gauge: Gauge,
   pub readonly peak_deflection: Mm,
   pub readonly ending: Ending? = none,
 }
@@ -51,7 +53,8 @@ pub fn Run.new(take plan: Plan, frame: Frame) -> Run {
   var dips = Dips(plan.settings.threshold)
   dips.observe(frame.force, is_pushing: false)
   servo = Servo(first_leg, frame.position, frame.force)
-  Run { plan, servo, dips, peak_deflection: frame.deflection() }
+  gauge = Gauge(frame.force, frame.deflection())
+  Run { plan, servo, dips, gauge, peak_deflection: frame.deflection() }
 }
 
 pub fn Run.tick(edit self, edit frame: Frame) {
@@ -69,6 +72,7 @@ pub fn Run.tick(edit self, edit frame: Frame) {
   frame.drive(travel)
   @time += tick
 
+  @gauge.observe(frame.force, frame.deflection())
   if frame.force > @dips.peak { @peak_deflection = frame.deflection() }
   @dips.observe(frame.force, not was_overloaded and @servo.is_pushing(travel, frame.force))
 

@@ -30,6 +30,12 @@ test "the threshold decides whether a dip of 8% is a collapse" {
   expect run_with(steady, [crush], threshold: 7.8).dips.peak <= 1800
 }
 
+test "the stiffness is the carton's own, without the frame's" (stiffness: carton.WallStiffness) {
+  design = Design { ..steady, stiffness, buckle: 500, peak: 600 }
+  measured = run_with(design, [crush]).gauge.steepest else panic("there's no stiffness")
+  expect (F64(measured) / F64(stiffness) - 1.0).abs() < 0.001
+}
+
 test "a cycle runs its legs the given number of times" {
   run = run_with(steady, [:cycle(:ramp_position(5, 600), :ramp_position(0, 300), 3)])
   expect run.ending == :completed and run.time == 4.5

@@ -4,16 +4,18 @@ import net
 import tasks
 import server/listener
 import ./press { Bench }
+import ./samples { Capacity }
 import ./talk
 
 data Options is cli.Cli {
-  listen: net.Address,  // where lab software connects
+  listen: net.Address,         // where lab software connects
+  buffer: Capacity = 100_000,  // how many samples the press keeps
 }
 
 // The exit code is 2 for a bad option, and 1 for any other failure.
 fn main() {
-  Options { listen: address } = cli.read<Options>("crush-tester")
-  with Bench = press.new() {
+  Options { listen: address, buffer } = cli.read<Options>("crush-tester")
+  with Bench = press.bench(buffer) {
     has_listened = listener.serve(
       address.host,
       address.port,

@@ -1,13 +1,120 @@
-// The one press that all connections share.
-import shared_state { SharedState }
-import ./units { Newtons }
-
-pub type Limit = Newtons where 1 <= it <= 10_000
+// The one press that all connections share, and what may be asked of it when.
+import shared_state { SharedState, Visitor }
+import ./carton { Design }
+import ./frame { Frame, Limit, max_travel }
+import ./run { Plan, Run }
+import ./samples { Buffer, Capacity, Sample }
 
 pub shared port Bench = SharedState<Press>
 
-pub type Press { pub readonly limit: Limit = 10_000 }
+pub type Activity = idle | testing | retracting
 
-pub fn new() -> SharedState<Press> { shared_state.new(Press {}) }
+pub table Refusal | reason: Str {
+  busy            | "wait for the press, or stop it"
+  overload        | "back off until the force is within the limit, and then reset"
+  not_raised      | "retract the press before changing the carton"
+}
 
-pub fn Press.set_limit(edit self, limit: Limit) { @limit = limit }
+pub type Press {
+  pub readonly frame: Frame,
+  pub readonly samples: Buffer,
+  pub readonly test_count: Size = 0,
+
+  // The test that's running, or else the last one.
+  pub readonly run: Run? = none,
+  is_retracting: Bool = false,
+}
+  // Whatever is asked of an overloaded press, it goes no further down until it's reset.
+  claim every method {
+    if old @frame.is_overloaded { @frame.position <= old @frame.position }
+  }
+  claim every method except [reset] {
+    if old @frame.is_overloaded { @frame.is_overloaded }
+  }
+
+pub fn Press.new(capacity: Capacity) -> Press {
+  Press { frame: Frame(carton.single_wall), samples: Buffer(capacity) }
+}
+
+fn Press.visit_tables(edit self, edit visitor: Visitor) { @samples.visit_tables(edit visitor) }
+
+pub fn bench(capacity: Capacity) -> SharedState<Press> {
+  shared_state.new(Press(capacity), Press.visit_tables)
+}
+
+pub fn Press.activity(self) -> Activity {
+  if @run is some(run) and run.ending is none { return :testing }
+  if @is_retracting { :retracting } else { :idle }
+}
+
+// Lets one tick of simulated time pass.
+pub fn Press.tick(edit self) {
+  // A retraction goes up at full speed until it's at the top.
+  claim if old @activity() is :retracting {
+    @frame.position == max(old @frame.position - max_travel, 0)
+      and (@activity() is :retracting) == (@frame.position > 0)
+  }
+
+  if edit @run is some(run) and run.ending is none {
+    step = run.step + 1
+    run.tick(edit @frame)
+    if run.time % run.plan.settings.interval == 0 or run.ending is not none {
+      @samples.record(Sample {
+        test: @test_count,
+        step,
+        time: run.time,
+        position: @frame.position,
+        deflection: @frame.deflection(),
+        force: @frame.force,
+      })
+    }
+  } else if @is_retracting {
+    @frame.drive(-max_travel)
+    @is_retracting = @frame.position > 0
+  } else {
+    @frame.drive(0)  // The carton goes on creeping under an idle press.
+  }
+}
+
+fn Press.check_idle(self) {
+  if @activity() is not :idle { fail Refusal.busy }
+}
+
+pub fn Press.start(edit self, take plan: Plan) {
+  @check_idle()
+  run = Run(plan, @frame)
+  if @frame.is_overloaded and run.servo.squeezes { fail Refusal.overload }
+  @run = run
+  @test_count += 1
+}
+
+pub fn Press.stop(edit self) {
+  claim @activity() is :idle
+
+  if edit @run is some(run) { run.stop() }
+  @is_retracting = false
+}
+
+pub fn Press.retract(edit self) {
+  // Backing off is never refused.
+  claim @activity() is :retracting
+
+  @stop()
+  @is_retracting = true
+}
+
+pub fn Press.reset(edit self) {
+  @frame.reset()
+  if @frame.is_overloaded { fail Refusal.overload }
+}
+
+pub fn Press.set_limit(edit self, limit: Limit) {
+  @check_idle()
+  @frame.set_limit(limit)
+}
+
+pub fn Press.load(edit self, design: Design) {
+  @check_idle()
+  if @frame.position > 0 { fail Refusal.not_raised }
+  @frame.load(design)
+}

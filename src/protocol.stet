@@ -1,5 +1,5 @@
 // Parses a line into a command. Every number's range is checked here, by its type.
-import ./press { Limit }
+import ./frame { Limit }
 import ./units { Newtons }
 
 pub type Command = status | limit(Limit)

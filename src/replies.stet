@@ -1,8 +1,10 @@
 // The text of each reply.
-import ./press { Press }
+import ./press { Press, Refusal }
 import ./protocol { BadLine }
 
-pub fn status(press: Press) -> Text { "ok limit={press.limit}\n" }
+pub fn status(press: Press) -> Text { "ok limit={press.frame.limit}\n" }
+
+pub fn refused(refusal: Refusal) -> Text { "error {refusal.name}: {refusal.reason}\n" }
 
 pub fn bad_line(problem: BadLine) -> Text {
   match problem {

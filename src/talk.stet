@@ -27,7 +27,8 @@ pub fn handle_connection(edit connection: listener.Connection) {
       continue
     }
 
-    connection.send(carry_out(command))
+    reply = carry_out(command) catch refusal { replies.refused(refusal) }
+    connection.send(reply)
   }
 }
 

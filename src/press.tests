@@ -1,0 +1,57 @@
+const crush: Plan = Plan { steps: [:once(:ramp_position(100, 600))] }
+
+fn Press.finish(edit self) {
+  while @activity() is not :idle { @tick() }
+}
+
+test "a test is sampled at each interval, and at its end" {
+  var press = Press(capacity: 10)
+  press.start(Plan { steps: [:once(:ramp_position(2, 600)), :once(:hold(:position, 0.15))] })
+  press.finish()
+  press.tick()
+  page = press.samples.page(0, 10) else panic("there's no page")
+  expect page.samples.map(sample => "{sample.step} {sample.time} {sample.position}")
+    == ["1 0.10 1.000000", "1 0.20 2.000000", "2 0.30 2.000000", "2 0.35 2.000000"]
+}
+
+test "the carton, the limit and the plan can't change during a test" {
+  var press = Press(capacity: 10)
+  press.start(crush)
+  expect press.start(crush) fails :busy
+  expect press.set_limit(500) fails :busy
+  expect press.load(carton.single_wall) fails :busy
+
+  press.finish()
+  expect press.load(carton.single_wall) fails :not_raised
+}
+
+test "retracting ends a test" {
+  var press = Press(capacity: 10)
+  press.start(crush)
+  for _ in 0..50 { press.tick() }
+  press.retract()
+  press.finish()
+  expect press.frame.position == 0 and press.run?.ending == :stopped
+}
+
+test "an overloaded press has to be backed off and reset before it crushes again" {
+  var press = Press(capacity: 10)
+  press.set_limit(500)
+  press.start(crush)
+  press.finish()
+  expect press.reset() fails :overload
+  expect press.start(crush) fails :overload
+
+  if each(true, false) {
+    press.retract()
+  } else {
+    press.start(Plan { steps: [:once(:ramp_force(100, 500))] })
+  }
+
+  press.finish()
+  expect press.start(crush) fails :overload
+
+  press.reset()
+  press.start(crush)
+  expect press.activity() == :testing
+}

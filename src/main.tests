@@ -1,10 +1,15 @@
 // These tests run the real main on a simulated network and clock.
-import server/scenarios { checkpoint, send_sigterm, write_bytes }
+import tasks
+import server/scenarios { checkpoint, close, send_sigterm, wait, write_bytes }
 
 with scenarios
 
 fn with_server(scenario: fn()) {
-  scenarios.run(main, settings: ["--listen", "127.0.0.1:8090"], scenario)
+  scenarios.run(
+    main,
+    settings: ["--listen", "127.0.0.1:8090", "--speed", "10", "--buffer", "200"],
+    scenario,
+  )
 }
 
 // Sends a line on the named connection, which stays open, and returns the reply.
@@ -12,10 +17,65 @@ fn send(connection: Str, line: Str) -> Text {
   write_bytes(connection, "{line}\n", 50s).bytes().utf8_lossy().trim_end()
 }
 
+// The number that a reply gives as `name=…`.
+fn field(reply: Str, name: Str) -> F64 {
+  values = reply.words().filter_map(word => (try word.strip_prefix("{name}=")).to_float())
+  values.first() else panic("the reply has no such field")
+}
+
 test "clients share one press" {
   with_server(() => {
     expect send("a", "limit 2500.5") == "ok"
     expect send("b", "status").contains(" limit=2500.500")
+  })
+}
+
+test "the press keeps time, and a test outlives its connection" {
+  with_server(() => {
+    since = checkpoint()
+    expect send("a", "run ramp position 50 at 6") == "ok test=1 first=0"
+    close("a")
+    wait(2s)
+    seconds = F64(checkpoint().at - since.at) / 1000.0
+    expect (field(send("b", "status"), "position") - seconds).abs() < 0.03
+  })
+}
+
+test "when clients start tests at once, only one gets the press" {
+  with_server(() => {
+    replies =
+      simulate(only: [], () => tasks.map_index(3, i => send("{i}", "run hold force for 60")))
+    busy = "error busy: wait for the press, or stop it"
+    expect replies.sorted() == [busy, busy, "ok test=1 first=0"]
+  })
+}
+
+test "any client can stop a test" {
+  with_server(() => {
+    _ = send("a", "run ramp position 50 at 6")
+    expect send("b", "stop") == "ok"
+    stopped_at = field(send("a", "status"), "position")
+    wait(1s)
+    expect stopped_at > 0.0 and field(send("a", "status"), "position") == stopped_at
+  })
+}
+
+test "an overload stops the press, which can be backed off and reset" {
+  with_server(() => {
+    expect send("a", "limit 1000") == "ok"
+    _ = send("a", "run ramp position 50 at 600")
+    wait(1s)
+    status = send("a", "status")
+    expect status.starts_with("ok state=idle position=4.200000 ")
+      and status.contains("overload=true")
+    expect send("a", "run ramp position 50 at 1").starts_with("error overload")
+    expect send("a", "reset").starts_with("error overload")
+
+    expect send("b", "retract") == "ok"
+    expect send("a", "reset") == "ok"
+    expect send("a", "status")
+      == "ok state=idle position=0.000000 deflection=0.000000 force=0.000 limit=1000.000"
+        + " overload=false samples=5"
   })
 }
 

@@ -1,18 +1,26 @@
 // Parses a line into a command. Every number's range is checked here, by its type.
+import ./dips { Threshold }
 import ./frame { Limit }
-import ./units { Newtons }
+import ./run { Plan, Repeats, Settings, Step }
+import ./servo { Leg, Load, LoadRate, Mode, Period, Speed }
+import ./units { Mm, MmPerMinute, Newtons, NewtonsPerSecond, Percent, Position, Seconds }
 
-pub type Command = status | limit(Limit)
+pub type Command = status | run(Plan) | stop | retract | reset | limit(Limit)
 
 // `:unknown` is a line that doesn't begin with a command. The others say what was expected.
 pub type BadLine = unknown | syntax(Text) | range(Text)
 
 pub fn parse(line: [u8]) -> Command {
-  text = line.utf8() else fail BadLine.unknown
-  (name, rest) = text.trim().cut(' ')
-  words = (rest else "").words().list()
+  text = (line.utf8() else fail BadLine.unknown).trim()
+  name = text.words().first() else fail BadLine.syntax("a command")
+  rest = text.trim_prefix(name)
+  words = rest.words().list()
   match name {
     "status" => without_arguments(:status, words)
+    "run" => :run(parse_plan(rest))
+    "stop" => without_arguments(:stop, words)
+    "retract" => without_arguments(:retract, words)
+    "reset" => without_arguments(:reset, words)
     "limit" => {
       [force] = words else fail BadLine.syntax("limit NEWTONS")
       :limit(Limit.of(decimal<Newtons>(force)) else fail BadLine.range("a limit is 1 to 10000 N"))
@@ -26,6 +34,75 @@ fn without_arguments(take command: Command, words: [Str]) -> Command {
   command
 }
 
-fn decimal<D: Decimal>(word: Str) -> D {
-  D.read(word) else fail BadLine.syntax("a number with at most {D.places} decimals")
+// ## Plans
+
+// Reads any settings, and then steps with `;` between them.
+fn parse_plan(text: Str) -> Plan {
+  var settings = Settings {}, rest = text.trim()
+  while rest.words().first() is some(word) and word.cut('=') is (name, some(value)) {
+    apply_setting(edit settings, name, value)
+    rest = rest.trim_prefix(word).trim()
+  }
+
+  var steps = List<Step>()
+  for step in rest.split(';') { steps.push(parse_step(step.words().list())) }
+  Plan { steps, settings }
 }
+
+fn apply_setting(edit settings: Settings, name: Str, value: Str) {
+  match name {
+    "threshold" => {
+      settings.threshold = Threshold.of(decimal<Percent>(value))
+        else fail BadLine.range("a threshold is 1 to 100 percent")
+    }
+    "interval" => settings.interval = parse_period(value)
+    else => fail BadLine.syntax("threshold=PERCENT or interval=SECONDS")
+  }
+}
+
+fn parse_step(words: [Str]) -> Step {
+  match words {
+    ["ramp", mode, to, "at", rate] => :once(parse_ramp(mode, to, rate))
+    ["ramp", ..] => fail BadLine.syntax("ramp MODE TARGET at RATE")
+    ["hold", mode, "for", period] => :once(:hold(parse_mode(mode), parse_period(period)))
+    ["hold", ..] => fail BadLine.syntax("hold MODE for SECONDS")
+    ["cycle", mode, there, back, "at", rate, "times", count] => {
+      times = Repeats.of(whole(count)) else fail BadLine.range("a cycle runs 1 to 1000000 times")
+      :cycle(parse_ramp(mode, there, rate), parse_ramp(mode, back, rate), times)
+    }
+    ["cycle", ..] => fail BadLine.syntax("cycle MODE THERE BACK at RATE times COUNT")
+    else => fail BadLine.syntax("a ramp, a hold or a cycle")
+  }
+}
+
+fn parse_ramp(mode: Str, to: Str, rate: Str) -> Leg {
+  match parse_mode(mode) {
+    :position => :ramp_position(
+      Position.of(decimal<Mm>(to)) else fail BadLine.range("a position is 0 to 100 mm"),
+      Speed.of(decimal<MmPerMinute>(rate))
+        else fail BadLine.range("a speed is 0.001 to 600 mm/min"),
+    )
+    :force => :ramp_force(
+      Load.of(decimal<Newtons>(to)) else fail BadLine.range("a force is 0 to 10000 N"),
+      LoadRate.of(decimal<NewtonsPerSecond>(rate))
+        else fail BadLine.range("a rate is 0.001 to 5000 N/s"),
+    )
+  }
+}
+
+fn parse_mode(word: Str) -> Mode {
+  Mode.from_name(word) else fail BadLine.syntax("position or force")
+}
+
+fn parse_period(word: Str) -> Period {
+  Period.of(decimal<Seconds>(word)) else fail BadLine.range("a time is 0.01 to 31536000 s")
+}
+
+// ## Numbers
+
+fn decimal<D: Decimal>(word: Str) -> D {
+  D.read(word)
+    else fail BadLine.syntax("a number with at most {D.places.with_noun("decimal", "decimals")}")
+}
+
+fn whole(word: Str) -> Int { word.to_int() else fail BadLine.syntax("a whole number") }

@@ -2,7 +2,12 @@
 import ./press { Press, Refusal }
 import ./protocol { BadLine }
 
-pub fn status(press: Press) -> Text { "ok limit={press.frame.limit}\n" }
+pub fn status(press: Press) -> Text {
+  frame = press.frame
+  "ok state={press.activity().name} position={frame.position} deflection={frame.deflection()}"
+    + " force={frame.force} limit={frame.limit} overload={frame.is_overloaded}"
+    + " samples={press.samples.taken}\n"
+}
 
 pub fn refused(refusal: Refusal) -> Text { "error {refusal.name}: {refusal.reason}\n" }
 

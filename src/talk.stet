@@ -35,6 +35,13 @@ pub fn handle_connection(edit connection: listener.Connection) {
 fn carry_out(command: Command) -> Text {
   match command {
     :status => return shared_state.read(Bench, press => replies.status(press))
+    :run(plan) => return shared_state.change(Bench, (press, _) => {
+      press.start(plan)
+      "ok test={press.test_count} first={press.samples.taken}\n"
+    })
+    :stop => shared_state.change(Bench, (press, _) => press.stop())
+    :retract => shared_state.change(Bench, (press, _) => press.retract())
+    :reset => shared_state.change(Bench, (press, _) => press.reset())
     :limit(limit) => shared_state.change(Bench, (press, _) => press.set_limit(limit))
   }
 

@@ -1,0 +1,48 @@
+test "a plan has settings, and then steps" {
+  line = "run threshold=12.5  interval=1 ramp position 3.5 at 12.7;hold force for 60 ;"
+    + " cycle force 900 100 at 50 times 3"
+  steps: List<Step> = [
+    :once(:ramp_position(3.5, 12.7)),
+    :once(:hold(:force, 60)),
+    :cycle(:ramp_force(900, 50), :ramp_force(100, 50), 3),
+  ]
+  expect parse(line) == :run(Plan { steps, settings: Settings { threshold: 12.5, interval: 1 } })
+}
+
+test "a number that's out of range is refused" {
+  line: Str = each(
+    "run ramp position -0.000001 at 1",
+    "run ramp position 100.000001 at 1",
+    "run ramp position 1 at 0",
+    "run ramp position 1 at 600.001",
+    "run ramp force 10000.001 at 1",
+    "run ramp force 1 at 0",
+    "run hold force for 0",
+    "run cycle force 2 1 at 1 times 0",
+    "run threshold=0.9 hold force for 1",
+    "run interval=0 hold force for 1",
+    "limit 0",
+  )
+  expect parse(line) fails :range(_)
+}
+
+test "a malformed command is refused whole" {
+  line: Str = each(
+    "",
+    "run",
+    "run threshold=5",
+    "run speed=5 hold force for 1",
+    "run hold force for 1;",
+    "run hold force for 1; threshold=5 hold force for 1",
+    "run hold force for 1; hold torque for 1",
+    "run hold force for 0.001",
+    "run ramp force 1e99 at 1",
+    "stop now",
+  )
+  expect parse(line) fails :syntax(_)
+}
+
+test "no line makes the parser panic" (tail: List<u8>) {
+  start: Str = each("", "run ", "run threshold=", "run ramp force 1 at ")
+  _ = parse(concat([start, tail])) catch _ { return }
+}

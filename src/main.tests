@@ -30,6 +30,46 @@ test "clients share one press" {
   })
 }
 
+test "a crush reports the carton's stiffness, buckle and peak strength" {
+  with_server(() => {
+    expect send("a", "result") == "error no_test: no test has been run"
+    _ = send("a", "run ramp position 50 at 60")
+    expect send("a", "result").starts_with("ok test=1 ending=none ")
+    expect send("a", "wait 10").starts_with("ok state=idle ")
+
+    outcome = send("a", "result")
+    expect outcome.starts_with("ok test=1 ending=collapse step=1 ")
+    for (name, designed) in [
+      ("peak", 3000.0),
+      ("peak_deflection", 11.552),
+      ("stiffness", 500.0),
+      ("buckle", 1800.0),
+    ] {
+      expect (field(outcome, name) / designed - 1.0).abs() < 0.002
+    }
+
+    expect (field(outcome, "buckle_dip") - 144.0).abs() < 5.0
+  })
+}
+
+test "a wait ends at its timeout, or when another client replaces the test" {
+  with_server(() => {
+    _ = send("a", "run hold position for 1000")
+    since = checkpoint()
+    expect send("a", "wait 2").starts_with("ok state=testing ")
+    expect 2000 <= checkpoint().at - since.at < 2200
+
+    _ = tasks.all(
+      () => send("a", "wait 30"),
+      () => {
+        wait(100ms)
+        send("b", "stop\nrun hold position for 1000")
+      },
+    )
+    expect checkpoint().at - since.at < 4500
+  })
+}
+
 test "the press keeps time, and a test outlives its connection" {
   with_server(() => {
     since = checkpoint()
@@ -113,5 +153,19 @@ test "a shutdown doesn't wait for an idle client" {
     send_sigterm()
     expect since.exit_codes() == [0]
     expect checkpoint().at - since.at < 1000
+  })
+}
+
+test "a shutdown answers a client that's waiting" {
+  with_server(() => {
+    _ = send("a", "run hold position for 1000")
+    (reply, _) = tasks.all(
+      () => send("a", "wait 30"),
+      () => {
+        wait(100ms)
+        send_sigterm()
+      },
+    )
+    expect reply.starts_with("ok state=testing ")
   })
 }

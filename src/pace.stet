@@ -10,6 +10,8 @@ pub type Speedup = Int where 1 <= it <= 1000
 // After a stall, the press catches up this many ticks at a time, and clients get a turn in between.
 const max_batch = 10_000
 
+pub const press_is_idle: tasks.Notify = tasks.Notify.new()
+
 // Runs until it's canceled.
 pub fn keep_time(speedup: Speedup) {
   began = Clock.monotonic()
@@ -17,8 +19,9 @@ pub fn keep_time(speedup: Speedup) {
   while tasks.sleep(10ms) is :woke {
     due = (Clock.monotonic() - began).ms() * speedup * ticks_per_minute / 1m.ms()
     batch = min(due - done, max_batch)
-    shared_state.change(Bench, (press, _) => {
+    shared_state.change(Bench, (press, tx) => {
       for _ in 0..batch { press.tick() }
+      if press.activity() is :idle { tx.wake_all(press_is_idle) }
     })
 
     done += batch

@@ -5,7 +5,15 @@ import ./run { Plan, Repeats, Settings, Step }
 import ./servo { Leg, Load, LoadRate, Mode, Period, Speed }
 import ./units { Mm, MmPerMinute, Newtons, NewtonsPerSecond, Percent, Position, Seconds }
 
-pub type Command = status | run(Plan) | stop | retract | reset | limit(Limit)
+pub type Command =
+  | status
+  | run(Plan)
+  | wait(Duration)
+  | outcome
+  | stop
+  | retract
+  | reset
+  | limit(Limit)
 
 // `:unknown` is a line that doesn't begin with a command. The others say what was expected.
 pub type BadLine = unknown | syntax(Text) | range(Text)
@@ -18,6 +26,13 @@ pub fn parse(line: [u8]) -> Command {
   match name {
     "status" => without_arguments(:status, words)
     "run" => :run(parse_plan(rest))
+    "wait" => {
+      [timeout] = words else fail BadLine.syntax("wait SECONDS")
+      seconds = whole(timeout)
+      if not (1 <= seconds <= 600) { fail BadLine.range("a wait is 1 to 600 s") }
+      :wait(Duration.from_seconds(seconds))
+    }
+    "result" => without_arguments(:outcome, words)
     "stop" => without_arguments(:stop, words)
     "retract" => without_arguments(:retract, words)
     "reset" => without_arguments(:reset, words)

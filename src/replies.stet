@@ -1,6 +1,7 @@
 // The text of each reply.
 import ./press { Press, Refusal }
 import ./protocol { BadLine }
+import ./run { Run }
 
 pub fn status(press: Press) -> Text {
   frame = press.frame
@@ -8,6 +9,17 @@ pub fn status(press: Press) -> Text {
     + " force={frame.force} limit={frame.limit} overload={frame.is_overloaded}"
     + " samples={press.samples.taken}\n"
 }
+
+// What a test has found so far.
+pub fn outcome(test: Int, run: Run) -> Text {
+  buckle = run.dips.first_buckle
+  "ok test={test} ending={run.ending?.name else "none"} step={run.step + 1} time={run.time}"
+    + " peak={run.dips.peak} peak_deflection={run.peak_deflection}"
+    + " stiffness={or_none(run.gauge.steepest)}"
+    + " buckle={or_none(buckle?.force)} buckle_dip={or_none(buckle?.depth)}\n"
+}
+
+fn or_none<D: Decimal>(number: D?) -> Text { number?.text() else "none" }
 
 pub fn refused(refusal: Refusal) -> Text { "error {refusal.name}: {refusal.reason}\n" }
 

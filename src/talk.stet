@@ -3,7 +3,8 @@ import net
 import shared_state
 import tasks
 import server/listener
-import ./press { Bench }
+import ./pace
+import ./press { Bench, Refusal }
 import ./protocol { Command }
 import ./replies
 
@@ -27,17 +28,24 @@ pub fn handle_connection(edit connection: listener.Connection) {
       continue
     }
 
-    reply = carry_out(command) catch refusal { replies.refused(refusal) }
+    reply = carry_out(edit connection, command) catch Refusal(refusal) { replies.refused(refusal) }
     connection.send(reply)
   }
 }
 
-fn carry_out(command: Command) -> Text {
+fn carry_out(edit connection: listener.Connection, command: Command) -> Text {
   match command {
-    :status => return shared_state.read(Bench, press => replies.status(press))
+    :status => return status()
     :run(plan) => return shared_state.change(Bench, (press, _) => {
       press.start(plan)
       "ok test={press.test_count} first={press.samples.taken}\n"
+    })
+    :wait(timeout) => {
+      wait_for_press(edit connection, timeout)
+      return status()
+    }
+    :outcome => return shared_state.read(Bench, press => {
+      replies.outcome(press.test_count, press.run else fail Refusal.no_test)
     })
     :stop => shared_state.change(Bench, (press, _) => press.stop())
     :retract => shared_state.change(Bench, (press, _) => press.retract())
@@ -46,6 +54,24 @@ fn carry_out(command: Command) -> Text {
   }
 
   "ok\n"
+}
+
+fn status() -> Text { shared_state.read(Bench, press => replies.status(press)) }
+
+// Waits until the press has finished what it's doing, even if another client then starts a test.
+fn wait_for_press(edit connection: listener.Connection, timeout: Duration) {
+  deadline = Clock.monotonic() + timeout
+  test_count = shared_state.read(Bench, press => press.test_count)
+  connection.flush()
+
+  // A shutdown doesn't end `wait_for`, so wait for a second at a time.
+  while Clock.monotonic() < deadline and not listener.is_draining() and not tasks.is_canceled() {
+    waited = connection.wait_for(pace.press_is_idle, min(deadline - Clock.monotonic(), 1s), () => {
+      shared_state.read(Bench, press => press.activity() is :idle or press.test_count > test_count)
+    })
+
+    if waited is :condition_met { return }
+  }
 }
 
 pub fn send_goodbye(socket: net.Conn, reason: listener.EndReason) {

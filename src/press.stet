@@ -14,6 +14,7 @@ pub table Refusal | reason: Str {
   overload        | "back off until the force is within the limit, and then reset"
   not_raised      | "retract the press before changing the carton"
   no_test         | "no test has been run"
+  too_early       | "that is past the next sample to be taken"
 }
 
 pub type Press {

@@ -2,6 +2,7 @@
 import ./dips { Threshold }
 import ./frame { Limit }
 import ./run { Plan, Repeats, Settings, Step }
+import ./samples { PageSize }
 import ./servo { Leg, Load, LoadRate, Mode, Period, Speed }
 import ./units { Mm, MmPerMinute, Newtons, NewtonsPerSecond, Percent, Position, Seconds }
 
@@ -10,6 +11,7 @@ pub type Command =
   | run(Plan)
   | wait(Duration)
   | outcome
+  | samples(from: Size, most: PageSize)
   | stop
   | retract
   | reset
@@ -33,6 +35,13 @@ pub fn parse(line: [u8]) -> Command {
       :wait(Duration.from_seconds(seconds))
     }
     "result" => without_arguments(:outcome, words)
+    "samples" => {
+      [from, most] = words else fail BadLine.syntax("samples FROM COUNT")
+      :samples(
+        Size.of(whole(from)) else fail BadLine.range("no sample has that number"),
+        PageSize.of(whole(most)) else fail BadLine.range("a count is 1 to 1000"),
+      )
+    }
     "stop" => without_arguments(:stop, words)
     "retract" => without_arguments(:retract, words)
     "reset" => without_arguments(:reset, words)

@@ -22,6 +22,9 @@ test "a number that's out of range is refused" {
     "run threshold=0.9 hold force for 1",
     "run interval=0 hold force for 1",
     "limit 0",
+    "wait 601",
+    "samples -1 1",
+    "samples 0 1001",
   )
   expect parse(line) fails :range(_)
 }

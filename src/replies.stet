@@ -2,6 +2,7 @@
 import ./press { Press, Refusal }
 import ./protocol { BadLine }
 import ./run { Run }
+import ./samples { Page }
 
 pub fn status(press: Press) -> Text {
   frame = press.frame
@@ -20,6 +21,17 @@ pub fn outcome(test: Int, run: Run) -> Text {
 }
 
 fn or_none<D: Decimal>(number: D?) -> Text { number?.text() else "none" }
+
+pub fn page(page: Page) -> Text {
+  count = page.samples.size
+  var text = "ok count={count} lost={page.lost} next={page.first + count}\n"
+  for offset, sample in page.samples {
+    text.add("{page.first + offset} {sample.test} {sample.step} {sample.time}")
+    text.add(" {sample.position} {sample.deflection} {sample.force}\n")
+  }
+
+  text
+}
 
 pub fn refused(refusal: Refusal) -> Text { "error {refusal.name}: {refusal.reason}\n" }
 

@@ -13,6 +13,7 @@ const max_line_size = 16 << 10
 pub const options: listener.Options = listener.Options {
   shutdown_timeout: 4s,
   files_per_connection: 0,
+  memory_per_connection: 256 << 10,  // a full page of samples, and its text
   limits: tasks.Limits { cpu: :per_slice(10s), memory: 4 << 20 },
 }
 
@@ -47,6 +48,10 @@ fn carry_out(edit connection: listener.Connection, command: Command) -> Text {
     :outcome => return shared_state.read(Bench, press => {
       replies.outcome(press.test_count, press.run else fail Refusal.no_test)
     })
+    :samples(from, most) => {
+      page = shared_state.read(Bench, press => press.samples.page(from, most))
+      return replies.page(page else fail Refusal.too_early)
+    }
     :stop => shared_state.change(Bench, (press, _) => press.stop())
     :retract => shared_state.change(Bench, (press, _) => press.retract())
     :reset => shared_state.change(Bench, (press, _) => press.reset())

@@ -24,6 +24,12 @@ fn field(reply: Str, name: Str) -> F64 {
   values.first() else panic("the reply has no such field")
 }
 
+fn outcome_of(plan: Str) -> Text {
+  expect send("a", "run {plan}").starts_with("ok ")
+  expect send("a", "wait 30").starts_with("ok state=idle ")
+  send("a", "result")
+}
+
 test "clients share one press" {
   with_server(() => {
     expect send("a", "limit 2500.5") == "ok"
@@ -50,6 +56,19 @@ test "a crush reports the carton's stiffness, buckle and peak strength" {
     }
 
     expect (field(outcome, "buckle_dip") - 144.0).abs() < 5.0
+  })
+}
+
+test "a crushed carton stays crushed until it's replaced" {
+  with_server(() => {
+    _ = outcome_of("ramp position 50 at 600")
+    expect send("a", "carton double-wall").starts_with("error not_raised")
+    _ = send("a", "retract")
+    _ = send("a", "wait 10")
+    expect field(outcome_of("cycle position 5 0 at 600 times 1"), "peak") == 0.0
+
+    expect send("a", "carton double-wall creep=0") == "ok"
+    expect field(outcome_of("cycle position 5 0 at 600 times 1"), "stiffness") == 900.0
   })
 }
 

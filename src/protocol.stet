@@ -1,4 +1,5 @@
 // Parses a line into a command. Every number's range is checked here, by its type.
+import ./carton { Creep, Design, Dip, Slack, Strength, WallStiffness }
 import ./dips { Threshold }
 import ./frame { Limit }
 import ./run { Plan, Repeats, Settings, Step }
@@ -16,6 +17,7 @@ pub type Command =
   | retract
   | reset
   | limit(Limit)
+  | carton(Design)
 
 // `:unknown` is a line that doesn't begin with a command. The others say what was expected.
 pub type BadLine = unknown | syntax(Text) | range(Text)
@@ -49,6 +51,7 @@ pub fn parse(line: [u8]) -> Command {
       [force] = words else fail BadLine.syntax("limit NEWTONS")
       :limit(Limit.of(decimal<Newtons>(force)) else fail BadLine.range("a limit is 1 to 10000 N"))
     }
+    "carton" => :carton(parse_design(words))
     else => fail BadLine.unknown
   }
 }
@@ -120,6 +123,43 @@ fn parse_mode(word: Str) -> Mode {
 
 fn parse_period(word: Str) -> Period {
   Period.of(decimal<Seconds>(word)) else fail BadLine.range("a time is 0.01 to 31536000 s")
+}
+
+// ## Cartons
+
+// Reads a preset's name, and then any changes to it.
+fn parse_design(words: [Str]) -> Design {
+  preset = words.first() else fail BadLine.syntax("carton NAME")
+  var design = carton.preset(preset)
+    else fail BadLine.syntax("mailer, single-wall, double-wall, damp or crate")
+  for word in words[1..] {
+    match word.cut('=') {
+      ("slack", some(value)) => {
+        design.slack = Slack.of(decimal<Mm>(value)) else fail BadLine.range("slack is 0 to 20 mm")
+      }
+      ("stiffness", some(value)) => {
+        design.stiffness =
+          WallStiffness.of(whole(value)) else fail BadLine.range("a stiffness is 10 to 5000 N/mm")
+      }
+      ("buckle", some(value)) => design.buckle = parse_strength(value)
+      ("dip", some(value)) => {
+        design.dip =
+          Dip.of(decimal<Percent>(value)) else fail BadLine.range("a dip is 0 to 75 percent")
+      }
+      ("peak", some(value)) => design.peak = parse_strength(value)
+      ("creep", some(value)) => {
+        design.creep =
+          Creep.of(decimal<MmPerMinute>(value)) else fail BadLine.range("creep is 0 to 1 mm/min")
+      }
+      else => fail BadLine.syntax("slack=, stiffness=, buckle=, dip=, peak= or creep=")
+    }
+  }
+
+  design
+}
+
+fn parse_strength(word: Str) -> Strength {
+  Strength.of(decimal<Newtons>(word)) else fail BadLine.range("a strength is 100 to 20000 N")
 }
 
 // ## Numbers

@@ -9,6 +9,12 @@ test "a plan has settings, and then steps" {
   expect parse(line) == :run(Plan { steps, settings: Settings { threshold: 12.5, interval: 1 } })
 }
 
+test "a carton is a preset with changes" {
+  expect parse("carton single-wall") == :carton(carton.single_wall)
+  expect parse("carton damp slack=1.5 stiffness=20 buckle=300 dip=4 peak=500 creep=0.6")
+    == :carton(Design { slack: 1.5, stiffness: 20, buckle: 300, dip: 4, peak: 500, creep: 0.6 })
+}
+
 test "a number that's out of range is refused" {
   line: Str = each(
     "run ramp position -0.000001 at 1",
@@ -22,6 +28,8 @@ test "a number that's out of range is refused" {
     "run threshold=0.9 hold force for 1",
     "run interval=0 hold force for 1",
     "limit 0",
+    "carton damp stiffness=5001",
+    "carton damp peak=20000.001",
     "wait 601",
     "samples -1 1",
     "samples 0 1001",
@@ -41,11 +49,14 @@ test "a malformed command is refused whole" {
     "run hold force for 0.001",
     "run ramp force 1e99 at 1",
     "stop now",
+    "carton",
+    "carton teapot",
+    "carton damp peak",
   )
   expect parse(line) fails :syntax(_)
 }
 
 test "no line makes the parser panic" (tail: List<u8>) {
-  start: Str = each("", "run ", "run threshold=", "run ramp force 1 at ")
+  start: Str = each("", "run ", "run threshold=", "run ramp force 1 at ", "carton damp ")
   _ = parse(concat([start, tail])) catch _ { return }
 }

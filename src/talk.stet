@@ -56,6 +56,7 @@ fn carry_out(edit connection: listener.Connection, command: Command) -> Text {
     :retract => shared_state.change(Bench, (press, _) => press.retract())
     :reset => shared_state.change(Bench, (press, _) => press.reset())
     :limit(limit) => shared_state.change(Bench, (press, _) => press.set_limit(limit))
+    :carton(design) => shared_state.change(Bench, (press, _) => press.load(design))
   }
 
   "ok\n"

@@ -44,17 +44,20 @@ pub const single_wall: Design = Design {
   creep: 0.3,
 }
 
-// A corner of the curve that's drawn above.
-data Knot { deflection: Mm, force: Force }
+// The softest and strongest design has a curve that goes on far beyond the press's stroke.
+const longest_curve: Mm = 15_000
 
-fn Design.knots(self) -> [Knot; 6] {
+// A corner of the curve that's drawn above.
+data Knot { deflection: Mm, force: Force } where deflection >= 0
+
+fn Design.knots(self) -> [Knot; 5] {
   seating = share(@buckle, 2)
   seated = Knot { deflection: @slack + give(seating, @stiffness), force: seating }
   buckled = Knot { deflection: @slack + give(@buckle, @stiffness), force: @buckle }
   dipped = buckled.on_to(share(@buckle, 100 - @dip), @stiffness)
   peaked = dipped.on_to(@peak, @stiffness)
   wrecked = peaked.on_to(share(@peak, 20), @stiffness)
-  [Knot { deflection: 0, force: 0 }, seated, buckled, dipped, peaked, wrecked]
+  [seated, buckled, dipped, peaked, wrecked]
 }
 
 fn share(force: Force, percent: Percent) -> Force {
@@ -65,12 +68,22 @@ fn share(force: Force, percent: Percent) -> Force {
 
 // Once the walls have bowed, the force rises and falls at half of the carton's stiffness.
 fn Knot.on_to(self, force: Force, stiffness: WallStiffness) -> Knot {
+  require @deflection <= longest_curve
+
   Knot { deflection: @deflection + give((force - @force).abs(), stiffness) * 2, force }
+}
+
+// The force on the straight line from this knot to the next.
+fn Knot.force_toward(self, to: Knot, deflection: Position) -> Force {
+  require 0 <= @deflection <= deflection < to.deflection
+
+  rise = (to.force - @force).units * (deflection - @deflection).units
+  @force + Newtons.units(rise / (to.deflection - @deflection).units)
 }
 
 pub type Carton {
   design: Design,
-  knots: [Knot; 6],
+  knots: [Knot; 5],
 
   // How much shorter the carton is than when it was new.
   pub readonly dent: Position = 0,
@@ -87,13 +100,11 @@ pub fn Carton.new(design: Design) -> Carton { Carton { design, knots: design.kno
 
 // The most that the carton can bear at this deflection.
 fn Carton.strength_at(self, deflection: Position) -> Force {
-  var from = @knots[0]
-  for to in @knots[1..] {
-    if deflection < to.deflection {
-      rise = (to.force - from.force).units * (deflection - from.deflection).units
-      return from.force + Newtons.units(rise / (to.deflection - from.deflection).units)
-    }
+  var from = Knot { deflection: 0, force: 0 }
+  for to in @knots {
+    invariant 0 <= from.deflection <= deflection
 
+    if deflection < to.deflection { return from.force_toward(to, deflection) }
     from = to
   }
 
@@ -122,7 +133,9 @@ pub fn Carton.bear(edit self, deflection: Position) {
 
 // Creep goes with the fourth power of the load, so half the load creeps a sixteenth as fast.
 fn Design.picometres_per_tick(self, force: Force) -> Int {
-  var rate = @creep.units * 1_000_000 / units.ticks_per_minute
-  for _ in 0..4 { rate = rate * force.units / max(@buckle, @peak).units }
-  rate
+  full_rate = @creep.units * 1_000_000 / units.ticks_per_minute
+  full_load = 10_000
+  load = force.units * full_load / max(@buckle, @peak).units
+  squared = load * load / full_load
+  full_rate * squared / full_load * squared / full_load
 }

@@ -1,7 +1,7 @@
 // The press's hardware: a crosshead that drives the upper plate, a load cell, and the overload
 // interlock. No other module can move the crosshead, so nothing gets around the interlock.
 import ./carton { Carton, Design }
-import ./units { Force, Mm, Newtons, Position, stroke }
+import ./units { Deflection, Force, Mm, Newtons, Position, stroke }
 
 // In N/mm. The frame is a spring too, so the plate goes less far than the crosshead does.
 pub const stiffness = 10_000
@@ -76,7 +76,7 @@ fn plate_position(carton: Carton, crosshead: Position) -> Position {
 fn flex(force: Force) -> Mm { units.give(force, stiffness) }
 
 // The carton's deflection, as the press works it out from its two sensors.
-pub fn Frame.deflection(self) -> Mm { @position - flex(@force) }
+pub fn Frame.deflection(self) -> Deflection { @position - flex(@force) }
 
 pub fn Frame.set_limit(edit self, limit: Limit) {
   @limit = limit

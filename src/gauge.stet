@@ -1,6 +1,6 @@
 // Measures a carton's stiffness as the steepest stretch of its loading curve, which leaves out the
 // slack before it and the buckling after it.
-import ./units { Force, Mm, Newtons }
+import ./units { Deflection, Force, Newtons }
 
 pub type NewtonsPerMm = Decimal(1)
 
@@ -8,11 +8,11 @@ pub type NewtonsPerMm = Decimal(1)
 const least_rise: Newtons = 20
 
 // `force` and `deflection` are where the present stretch began.
-pub type Gauge { force: Force, deflection: Mm, pub readonly steepest: NewtonsPerMm? = none }
+pub type Gauge { force: Force, deflection: Deflection, pub readonly steepest: NewtonsPerMm? = none }
 
-pub fn Gauge.new(force: Force, deflection: Mm) -> Gauge { Gauge { force, deflection } }
+pub fn Gauge.new(force: Force, deflection: Deflection) -> Gauge { Gauge { force, deflection } }
 
-pub fn Gauge.observe(edit self, force: Force, deflection: Mm) {
+pub fn Gauge.observe(edit self, force: Force, deflection: Deflection) {
   (rise, travel) = (force - @force, deflection - @deflection)
   if rise < least_rise or travel <= 0 { return }
 

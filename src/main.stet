@@ -1,4 +1,8 @@
 // A simulated carton crush tester, driven over TCP. README.md describes the protocol.
+//
+// The press runs outside any connection, where a panic would end the server.
+must only panic explicitly
+
 import cli
 import net
 import tasks

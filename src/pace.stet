@@ -17,7 +17,7 @@ pub fn keep_time(speedup: Speedup) {
   began = Clock.monotonic()
   var done = 0
   while tasks.sleep(10ms) is :woke {
-    due = (Clock.monotonic() - began).ms() * speedup * ticks_per_minute / 1m.ms()
+    due = ((Clock.monotonic() - began) * speedup).ms() / (1m.ms() / ticks_per_minute)
     batch = min(due - done, max_batch)
     shared_state.change(Bench, (press, tx) => {
       for _ in 0..batch { press.tick() }

@@ -3,7 +3,7 @@ import ./dips { Dips, Threshold }
 import ./frame { Frame }
 import ./gauge { Gauge }
 import ./servo { Leg, Period, Servo }
-import ./units { Mm, Seconds, stroke, tick }
+import ./units { Mm, Seconds, after_tick, stroke }
 
 pub type Repeats = Int where 1 <= it <= 1_000_000
 pub type Step = once(Leg) | cycle(there: Leg, back: Leg, times: Repeats)
@@ -70,7 +70,7 @@ pub fn Run.tick(edit self, edit frame: Frame) {
   was_at_bottom = frame.position == stroke
   travel = @servo.next_travel(frame.position, frame.force)
   frame.drive(travel)
-  @time += tick
+  @time = after_tick(@time)
 
   @gauge.observe(frame.force, frame.deflection())
   if frame.force > @dips.peak { @peak_deflection = frame.deflection() }

@@ -80,7 +80,7 @@ pub fn Servo.next_travel(edit self, position: Position, force: Force) -> Mm {
       @travel_to_setpoint(force)
     }
     :hold(mode, _) => {
-      @elapsed += tick
+      @elapsed = units.after_tick(@elapsed)
       if mode is :force { @travel_to_setpoint(force) } else { 0 }
     }
   }

@@ -17,11 +17,18 @@ pub const stroke: Mm = 100
 // A distance down from the top of the stroke.
 pub type Position = Mm where 0 <= it <= stroke
 
+// A position less the frame's flex, which is at most 2 mm.
+pub type Deflection = Mm where -2 <= it <= stroke
+
 // A force between the plates. No carton pushes back harder than this.
 pub type Force = Newtons where 0 <= it <= 20_000
 
 // In N/mm, from the softest carton to the press's own frame.
 pub type Stiffness = Int where 10 <= it <= 10_000
+
+pub fn after_tick(time: Seconds) -> Seconds {
+  time.checked_add(tick) else panic("no test lasts a billion years")
+}
 
 // How far a spring gives under a force.
 pub fn give(force: Force, stiffness: Stiffness) -> Mm { Mm.units(force.units * 1000 / stiffness) }

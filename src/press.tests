@@ -55,3 +55,36 @@ test "an overloaded press has to be backed off and reset before it crushes again
   press.start(crush)
   expect press.activity() == :testing
 }
+
+type Action = start(Plan) | stop | retract | reset | limit(Limit) | load(Design)
+
+fn Press.act(edit self, action: Action) {
+  match action {
+    :start(plan) => @start(plan)
+    :stop => @stop()
+    :retract => @retract()
+    :reset => @reset()
+    :limit(limit) => @set_limit(limit)
+    :load(design) => @load(design)
+  }
+}
+
+test "no commands drive the press down against too much force, or stop it from backing off" (
+  design: Design,
+  actions: [Action; 6],
+) {
+  var press = Press(capacity: 10)
+  press.load(design)
+  for action in actions {
+    press.act(action) catch _ {}  // It may be refused, but the rules still have to hold.
+    for _ in 0..100 {
+      before = press.frame
+      press.tick()
+      if before.force > before.limit { expect press.frame.position <= before.position }
+    }
+  }
+
+  press.retract()
+  press.finish()
+  expect press.frame.position == 0 and press.frame.force == 0
+}

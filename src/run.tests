@@ -58,6 +58,11 @@ test "a carton creeps to collapse under a load that it bore at first" {
   expect run.ending == :collapse and run.step == 1 and 200 < run.time < 300
 }
 
+test "a carton that creeps away faster than the plate comes down has collapsed" {
+  run = run_with(damp, [:once(:ramp_force(2900, 500)), :once(:ramp_position(20, 0.01))])
+  expect run.ending == :collapse and 2310 < run.dips.force < 2320
+}
+
 test "a collapse is found when it's spread over many small pushes" {
   pause: Leg = each(:hold(:position, 1), :ramp_position(0, 600))
   var steps = List<Step>()

@@ -4,6 +4,7 @@
 - **Who may drive the press?** The spec names no users. There is one press, and anyone who can reach its port may use it, as with an instrument on a lab's own network.
 - **Should a test stop when its client disconnects?** It goes on, so that a long creep test outlives a dropped connection. The force limit still protects the press.
 - **What is the threshold a share of?** It's taken as a percentage of the test's highest force so far.
+- **Is it a collapse if a carton creeps away faster than the plate comes down?** On the curve that looks like any other collapse, so it counts once the force has fallen by the threshold. It takes a position ramp that's slower than the carton's creep, which is at most 1 mm/min.
 
 ## Rules that must always hold
 1. Once the force is over the limit, the press goes no further down until I reset it.
@@ -13,3 +14,16 @@
 5. I get my samples in order, and I'm told exactly how many I lost to a full buffer.
 6. The deflection that I'm given is the carton's, without the press's own flex.
 7. A dent never comes out of a carton.
+
+## Other rules
+- The press starts at the top, with a new single-wall carton and a limit of 10,000 N.
+- It moves and reads its force every 0.01 s, so the force can pass the limit by one tick's travel. That's at most 0.1 mm, or 334 N on the stiffest carton. A force that equals the limit isn't an overload.
+- Its frame flexes by 1 mm for each 10,000 N, and its sensors have no noise.
+- Setting the limit below the present force is an overload. Raising it doesn't clear one.
+- An overloaded press runs a test that begins by backing off or holding its position. That test ends as `overload` at its first step that would push, which includes a force hold.
+- When a test ends, the crosshead stays where it is, and the carton goes on relaxing under it.
+- A force ramp ends within 1 N of its target. It slows down while the force lags, as it does in slack or in a buckle.
+- A dip is reported as a buckle if it was at least 1% deep and the force then passed its earlier peak.
+- Stiffness is measured over rises of at least 20 N.
+- Samples are only taken during a test: at each interval, and in the tick that it ends by itself. `stop` and `retract` add none.
+- Creep goes with the fourth power of the load. A collapsed carton still bears a fifth of its `peak`, so a threshold over 80% is seldom reached.

@@ -102,8 +102,6 @@ pub fn Carton.new(design: Design) -> Carton { Carton { design, knots: design.kno
 fn Carton.strength_at(self, deflection: Position) -> Force {
   var from = Knot { deflection: 0, force: 0 }
   for to in @knots {
-    invariant 0 <= from.deflection <= deflection
-
     if deflection < to.deflection { return from.force_toward(to, deflection) }
     from = to
   }

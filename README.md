@@ -84,7 +84,7 @@ Each is a line of `number test step time position deflection force`. Numbers sta
 
 ## What's proved
 
-- Once it reads a force over the limit, the press goes no further down until it's reset, and a test that was running ends in that tick.
+- Once it reads a force over the limit, the press goes no further down until it's reset. A test that overloads the press ends in that same tick.
 - The press never refuses to retract, and then rises at full speed until it's at the top or is stopped. An overload never holds back an upward move.
 - A test only ends in a collapse if its last force is below its peak by at least the chosen threshold.
 - A dip only grows by force that's lost while the press pushes, and no test goes on once a dip reaches the threshold. Telling pushing from easing off is only tested.

@@ -1,11 +1,5 @@
 # Notes
 
-## Open questions
-- **Who may drive the press?** The spec names no users. There is one press, and anyone who can reach its port may use it, as with an instrument on a lab's own network.
-- **Should a test stop when its client disconnects?** It goes on, so that a long creep test outlives a dropped connection. The force limit still protects the press.
-- **What is the threshold a share of?** It's taken as a percentage of the test's highest force so far.
-- **Is it a collapse if a carton creeps away faster than the plate comes down?** On the curve that looks like any other collapse, so it counts once the force has fallen by the threshold. It takes a position ramp that's slower than the carton's creep, which is at most 1 mm/min.
-
 ## Rules that must always hold
 1. Once the force is over the limit, the press goes no further down until I reset it.
 2. I can always back the press off, even when it's overloaded or in the middle of a test.
@@ -16,6 +10,10 @@
 7. A dent never comes out of a carton.
 
 ## Other rules
+- Anyone who reaches the port may drive the press.
+- A test goes on when its client disconnects.
+- The threshold is a share of that test's own highest force so far.
+- A carton that creeps away faster than the plate comes down has collapsed, once it has lost the threshold.
 - The press starts at the top, with a new single-wall carton and a limit of 10,000 N.
 - It moves and reads its force every 0.01 s, so the force can pass the limit by one tick's travel. That's at most 0.1 mm, or 334 N on the stiffest carton. A force that equals the limit isn't an overload.
 - Its frame flexes by 1 mm for each 10,000 N, and its sensors have no noise.

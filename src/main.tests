@@ -5,10 +5,10 @@ import ./units
 
 with scenarios
 
-fn with_server(scenario: fn()) {
+fn with_server(scenario: fn(), speed: Int = 10) {
   scenarios.run(
     main,
-    settings: ["--listen", "127.0.0.1:8090", "--speed", "10", "--buffer", "200"],
+    settings: ["--listen", "127.0.0.1:8090", "--speed", "{speed}", "--buffer", "200"],
     scenario,
   )
 }
@@ -29,6 +29,24 @@ fn outcome_of(plan: Str) -> Text {
   expect send("a", "wait 30").starts_with("ok state=idle ")
   send("a", "result")
 }
+
+// Runs each plan in turn on a new carton, and returns the last result.
+fn outcome_on(carton: Str, plans: [Str]) -> Text {
+  var outcome = ""
+  with_server(speed: 1000, scenario: () => {
+    expect send("a", "carton {carton}") == "ok"
+    for plan in plans { outcome = outcome_of(plan) }
+  })
+
+  outcome
+}
+
+fn has_stiffness(outcome: Str, stiffness: F64) -> Bool {
+  not outcome.contains("stiffness=none")
+    and (field(outcome, "stiffness") / stiffness - 1.0).abs() <= 0.005
+}
+
+const no_buckle = " buckle=none buckle_dip=none"
 
 test "clients share one press" {
   with_server(() => {
@@ -57,6 +75,30 @@ test "a crush reports the carton's stiffness, buckle and peak strength" {
 
     expect (field(outcome, "buckle_dip") - 144.0).abs() < 5.0
   })
+}
+
+test "force cycles below the starting load show the stiffness" {
+  outcome =
+    outcome_on("single-wall", ["ramp force 1000 at 100", "cycle force 100 1000 at 100 times 5"])
+  expect outcome.contains(" ending=completed ") and outcome.ends_with(no_buckle)
+  expect has_stiffness(outcome, 500.0)
+}
+
+test "position cycles below the starting load show the stiffness" {
+  outcome = outcome_on("double-wall", ["ramp position 6 at 60", "cycle position 4 6 at 60 times 3"])
+  expect outcome.contains(" ending=completed ") and outcome.ends_with(no_buckle)
+  expect has_stiffness(outcome, 900.0)
+}
+
+test "small rises with unloading between them show no stiffness" {
+  outcome = outcome_on("single-wall", [
+    "ramp force 1000 at 100",
+    each(
+      "ramp force 100 at 100; cycle force 115 100 at 100 times 5",
+      "ramp force 1015 at 100; ramp force 1010 at 100; ramp force 1025 at 100",
+    ),
+  ])
+  expect outcome.contains(" ending=completed ") and outcome.ends_with(" stiffness=none{no_buckle}")
 }
 
 test "a crushed carton stays crushed until it's replaced" {

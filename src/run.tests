@@ -36,6 +36,18 @@ test "the stiffness is the carton's own, without the frame's" (stiffness: carton
   expect (F64(measured) / F64(stiffness) - 1.0).abs() < 0.001
 }
 
+fn Run.shows_stiffness(self, stiffness: Int) -> Bool {
+  @gauge.steepest is some(measured) and (F64(measured) / F64(stiffness) - 1.0).abs() <= 0.005
+}
+
+test "a buckled carton that's reloaded shows its whole stiffness" {
+  var frame = Frame(single_wall)
+  _ = run_on(edit frame, [:once(:ramp_force(2000, 100))])
+  run = run_on(edit frame, [:once(:ramp_force(100, 100)), :once(:ramp_position(50, 12.7))])
+  expect run.ending == :collapse and run.step == 1 and (run.dips.peak - 3000).abs() <= 1
+  expect run.shows_stiffness(500) and run.dips.first_buckle is none
+}
+
 test "a cycle runs its legs the given number of times" {
   run = run_with(steady, [:cycle(:ramp_position(5, 600), :ramp_position(0, 300), 3)])
   expect run.ending == :completed and run.time == 4.5

@@ -118,3 +118,51 @@ test "no sequence makes a dip of 8% into one of 9%, or hides the real collapse" 
   expect run.ending == :collapse and run.step == moves.size
   expect 2990 < run.dips.peak <= 3000 and 2715 < run.dips.force <= 2730
 }
+
+// Where a force ramp goes, in tens of newtons. They're close, so that rises fall on both sides of
+// 20 N.
+type Target = Int where 1 <= it <= 6
+
+// The most that the force gains without falling back on the way.
+fn longest_rise(forces: [units.Force]) -> units.Newtons {
+  var longest: units.Newtons = 0, foot = forces[0]
+  for i in 1..forces.size {
+    if forces[i] < forces[i - 1] { foot = forces[i] }
+    longest = max(longest, forces[i] - foot)
+  }
+
+  longest
+}
+
+test "a test shows the stiffness just if its own force rose by 20 N, whatever came before" (
+  stiffness: carton.WallStiffness,
+  earlier: [Target; 2],
+  targets: [Target; 4],
+) {
+  var frame = Frame(Design { ..steady, stiffness, slack: 0 })
+  _ = run_on(edit frame, earlier.map(tens => Step.once(:ramp_force(units.Newtons(tens * 10), 500))))
+
+  steps = targets.map(tens => Step.once(:ramp_force(units.Newtons(tens * 10), 500)))
+  var run = Run(Plan { steps }, frame), forces: List<units.Force> = [frame.force]
+  while run.ending is none {
+    run.tick(edit frame)
+    forces.push(frame.force)
+  }
+
+  if longest_rise(forces) >= 20 {
+    expect run.shows_stiffness(stiffness)
+  } else {
+    expect run.gauge.steepest is none
+  }
+}
+
+test "no test makes a carton look stiffer than it is" (design: Design, plans: [[Move; 3]; 2]) {
+  var frame = Frame(design)
+  for moves in plans {
+    var run = Run(Plan { steps: moves.map(move => move.step()) }, frame)
+    while run.ending is none and run.time < 10 { run.tick(edit frame) }
+    if run.gauge.steepest is some(measured) {
+      expect F64(measured) <= F64(design.stiffness) * 1.001
+    }
+  }
+}

@@ -8,6 +8,7 @@
 5. I get my samples in order, and I'm told exactly how many I lost to a full buffer.
 6. The deflection that I'm given is the carton's, without the press's own flex.
 7. A dent never comes out of a carton.
+8. Reloading a carton shows me its stiffness, whatever load my test began under, and the figure is never steeper than the carton, apart from rounding.
 
 ## Other rules
 - Anyone who reaches the port may drive the press.
@@ -22,6 +23,6 @@
 - When a test ends, the crosshead stays where it is, and the carton goes on relaxing under it.
 - A force ramp ends within 1 N of its target. It slows down while the force lags, as it does in slack or in a buckle.
 - A dip is reported as a buckle if it was at least 1% deep and the force then passed its earlier peak.
-- Stiffness is measured over rises of at least 20 N.
+- Stiffness is measured over every rise of at least 20 N in the test's own curve, even one below its starting load or an earlier peak. Unloading gives none, and smaller rises don't add up across it. They do across a hold.
 - Samples are only taken during a test: at each interval, and in the tick that it ends by itself. `stop` and `retract` add none.
 - Creep goes with the fourth power of the load. A collapsed carton still bears a fifth of its `peak`, so a threshold over 80% is seldom reached.

@@ -95,7 +95,7 @@ test "small rises with unloading between them show no stiffness" {
     "ramp force 1000 at 100",
     each(
       "ramp force 100 at 100; cycle force 115 100 at 100 times 5",
-      "ramp force 1015 at 100; ramp force 1010 at 100; ramp force 1025 at 100",
+      "ramp force 100 at 100; cycle force 115 110 at 100 times 1; ramp force 125 at 100",
     ),
   ])
   expect outcome.contains(" ending=completed ") and outcome.ends_with(" stiffness=none{no_buckle}")

@@ -72,7 +72,7 @@ pub fn Run.tick(edit self, edit frame: Frame) {
   frame.drive(travel)
   @time = after_tick(@time)
 
-  @gauge.observe(frame.force, frame.deflection())
+  @gauge.observe(frame.force, frame.deflection(), @servo.is_unloading(travel))
   if frame.force > @dips.peak { @peak_deflection = frame.deflection() }
   @dips.observe(frame.force, not was_overloaded and @servo.is_pushing(travel, frame.force))
 

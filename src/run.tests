@@ -48,6 +48,34 @@ test "a buckled carton that's reloaded shows its whole stiffness" {
   expect run.shows_stiffness(500) and run.dips.first_buckle is none
 }
 
+test "a small reload shows the stiffness, without the air or the relaxing before it" {
+  var frame = Frame(single_wall)
+  _ = run_on(edit frame, [:once(:ramp_force(1500, 500))])
+  (before, to): (Leg, servo.Load) =
+    each((:ramp_position(0, 600), 26), (:hold(:position, 200), 1498))
+  expect run_on(edit frame, [:once(before), :once(:ramp_force(to, 500))]).shows_stiffness(500)
+}
+
+test "a rise counts when it's paused, or so slow that creep makes it waver" {
+  var frame = Frame(single_wall)
+  _ = run_on(edit frame, [:once(:ramp_force(600, 500))])
+  crawl: Leg = :ramp_position(frame.position + 0.03, 0.005)
+  between: Leg = each(:hold(:position, 1), :hold(:force, 1), crawl)
+  steps: List<Step> = [:once(:ramp_force(612, 100)), :once(between), :once(:ramp_force(625, 100))]
+  expect run_on(edit frame, steps).gauge.steepest is some(measured) and 450 < measured <= 500
+}
+
+test "unloading parts two small rises, even if creep keeps the crosshead going down" {
+  var frame = Frame(damp)
+  _ = run_on(edit frame, [:once(:ramp_force(2500, 500))])
+  steps: List<Step> = [
+    :once(:ramp_force(2515, 100)),
+    :once(:ramp_force(2510, 1)),
+    :once(:ramp_force(2525, 100)),
+  ]
+  expect run_on(edit frame, steps).gauge.steepest is none
+}
+
 test "a cycle runs its legs the given number of times" {
   run = run_with(steady, [:cycle(:ramp_position(5, 600), :ramp_position(0, 300), 3)])
   expect run.ending == :completed and run.time == 4.5

@@ -105,6 +105,12 @@ pub fn Servo.is_pushing(self, travel: Mm, force: Force) -> Bool {
   travel >= 0 and (@squeezes or (@controls_force() and force < @setpoint - force_tolerance))
 }
 
+// Whether the press is taking force off, and isn't loading the carton or standing still. A slow
+// force ramp does that even while it follows a creeping carton down.
+pub fn Servo.is_unloading(self, travel: Mm) -> Bool {
+  not @squeezes and (travel < 0 or @controls_force())
+}
+
 pub fn Servo.is_done(self, position: Position, force: Force) -> Bool {
   match @leg {
     :ramp_position(to, _) => position == to

@@ -46,6 +46,10 @@ fn has_stiffness(outcome: Str, stiffness: F64) -> Bool {
     and (field(outcome, "stiffness") / stiffness - 1.0).abs() <= 0.005
 }
 
+fn has_force(outcome: Str, name: Str, force: F64) -> Bool {
+  not outcome.contains("{name}=none") and (field(outcome, name) - force).abs() <= 1.0
+}
+
 const no_buckle = " buckle=none buckle_dip=none"
 
 test "clients share one press" {
@@ -99,6 +103,28 @@ test "small rises with unloading between them show no stiffness" {
     ),
   ])
   expect outcome.contains(" ending=completed ") and outcome.ends_with(" stiffness=none{no_buckle}")
+}
+
+test "a buckle under a steady load is reported" {
+  outcome = outcome_on("double-wall", ["ramp force 4000 at 100; hold force for 2000"])
+  expect outcome.contains(" ending=completed step=2 time=2040.68 ")
+  expect has_force(outcome, "buckle", 4000.0) and has_force(outcome, "buckle_dip", 415.4)
+}
+
+test "a buckle under a steady load is reported when the carton later collapses" {
+  outcome = outcome_on("damp", ["ramp force 980 at 100; hold force for 5000"])
+  expect outcome.contains(" ending=collapse step=2 time=2365.50 ")
+  expect has_force(outcome, "buckle", 979.9) and has_force(outcome, "buckle_dip", 29.5)
+}
+
+test "a dip that's still there when the test ends isn't a buckle" {
+  outcome = outcome_on("single-wall", ["ramp position 6.5 at 12.7"])
+  expect outcome.contains(" ending=completed ") and outcome.ends_with(no_buckle)
+}
+
+test "a collapse under a steady load isn't a buckle" {
+  outcome = outcome_on("single-wall dip=0", ["ramp force 2700 at 100; hold force for 3600"])
+  expect outcome.contains(" ending=collapse step=2 time=761.53 ") and outcome.ends_with(no_buckle)
 }
 
 test "a crushed carton stays crushed until it's replaced" {

@@ -54,6 +54,26 @@ pub fn Dips.observe(edit self, force: Force, is_pushing: Bool) {
   // Easing off or holding still never makes a sound carton count as collapsed.
   claim if not is_pushing and not old @has_collapsed() { not @has_collapsed() }
 
+  // A dip that has been over 1 N and at least 1% deep is reported once the force is back within 1 N
+  // of the peak. If it's all in the present push, the top of that push is enough.
+  claim if old @deepest > 1 and old @deepest.units * 100 >= old @peak.units {
+    spec is_in_one_push = old @earlier_loss <= 1 and old @crest - old @force > 1
+    if force >= old @peak - 1 or (is_in_one_push and force >= old @crest - 1) {
+      @first_buckle is not none
+    }
+  }
+  claim @deepest == if force > old @peak { 0 } else { max(old @deepest, @dip()) }
+
+  // A buckle is only reported as the force rises back to it, so a collapse never is. Its depth is a
+  // dip's, so unloading never is either.
+  claim if old @first_buckle is none and @first_buckle is some(buckle) {
+    force > old @force and force >= buckle.force - 1
+      and buckle.depth == old @deepest and buckle.depth.units * 100 >= old @peak.units
+  }
+
+  // The first buckle stays.
+  claim if old @first_buckle is not none { @first_buckle == old @first_buckle }
+
   if force > @peak {
     if @first_buckle is none and reaches(@deepest, least_buckle, @peak) {
       @first_buckle = Buckle { force: @peak, depth: @deepest }

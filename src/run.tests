@@ -194,3 +194,51 @@ test "no test makes a carton look stiffer than it is" (design: Design, plans: [[
     }
   }
 }
+
+// It buckles at 1000 N, dips to 900 N, and soon creeps that far.
+const creeper: Design = Design {
+  slack: 0,
+  stiffness: 5000,
+  buckle: 1000,
+  dip: 10,
+  peak: 1100,
+  creep: 1,
+}
+
+type HeavyLoad = Int where 920 <= it <= 995
+
+test "a carton that buckles and bears its load again is reported, whatever it bore before" (
+  earlier: HeavyLoad,
+  later: HeavyLoad,
+) {
+  load: servo.Load = units.Newtons(later)
+  lead_in: List<Step> = [
+    :once(:ramp_force(units.Newtons(earlier), 5000)),
+    :once(each(:hold(:force, 0.1), :hold(:position, 0.1), :ramp_position(0, 600))),
+    :once(:ramp_force(load, 5000)),
+  ]
+  bearing: Step = each(
+    :once(:hold(:force, 60)),
+    :once(:ramp_force(load - 0.1, 0.001)),
+    :cycle(:ramp_force(load - 5, 5000), :ramp_force(load, 5000), 1000),
+  )
+
+  // This stops before the corners fail, at 0.32 mm.
+  var frame = Frame(creeper), run = Run(Plan { steps: lead_in + [bearing] }, frame)
+  var lowest: units.Force = load
+  while run.ending is none and frame.deflection() < 0.3 {
+    run.tick(edit frame)
+    if run.step == lead_in.size { lowest = min(lowest, frame.force) }
+  }
+
+  expect run.ending is none
+  expect run.dips.first_buckle is some(buckle)
+    and load - 5 <= buckle.force <= load + 1
+    and (buckle.force - buckle.depth - lowest).abs() <= 1
+}
+
+test "neither unloading nor the collapse is ever a buckle" (moves: [Move; 8]) {
+  steps = moves.map(move => move.step()) + [:once(:ramp_position(12.5, 600))]
+  run = run_with(Design { ..single_wall, dip: 0 }, steps + moves.map(move => move.step()) + [crush])
+  expect run.ending == :collapse and run.dips.first_buckle is none
+}

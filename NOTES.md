@@ -1,5 +1,9 @@
 # Notes
 
+## Open questions
+- **Which peak does a dip fall from, if the test bore more earlier on?** It's taken as the force at which that dip began. So a box that's loaded to 4100 N, eased to 4000 N and held there reports a buckle of 4000 N once it bears that again.
+- **Has a carton recovered if I lower its load in the middle of a dip, and it bears the lower load?** No. Once it has lost over 1 N, later falls belong to the same dip, and the force has to get back to within 1 N of where that began.
+
 ## Rules that must always hold
 1. Once the force is over the limit, the press goes no further down until I reset it.
 2. I can always back the press off, even when it's overloaded or in the middle of a test.
@@ -9,6 +13,7 @@
 6. The deflection that I'm given is the carton's, without the press's own flex.
 7. A dent never comes out of a carton.
 8. Reloading a carton shows me its stiffness, whatever load my test began under, and the figure is never steeper than the carton, apart from rounding.
+9. If my carton buckles and then bears its load again, I'm told. Neither my own unloading nor the final collapse is ever called a buckle.
 
 ## Other rules
 - Anyone who reaches the port may drive the press.
@@ -22,7 +27,7 @@
 - An overloaded press runs a test that begins by backing off or holding its position. That test ends as `overload` at its first step that would push, which includes a force hold.
 - When a test ends, the crosshead stays where it is, and the carton goes on relaxing under it.
 - A force ramp ends within 1 N of its target. It slows down while the force lags, as it does in slack or in a buckle.
-- A dip is reported as a buckle if it was at least 1% deep and the force then passed its earlier peak.
+- A dip is reported as a buckle if it was at least 1% of the test's peak deep, and the force then rose back to within 1 N of the peak that it fell from, in any kind of step. A dip of 1 N or less has to pass the peak. One that's still there when the test ends isn't a buckle.
 - Stiffness is measured over every rise of at least 20 N in the test's own curve, even one below its starting load or an earlier peak. Unloading gives none, and smaller rises don't add up across it. They do across a hold.
 - Samples are only taken during a test: at each interval, and in the tick that it ends by itself. `stop` and `retract` add none.
 - Creep goes with the fourth power of the load. A collapsed carton still bears a fifth of its `peak`, so a threshold over 80% is seldom reached.

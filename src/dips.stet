@@ -13,6 +13,9 @@ pub data Buckle { force: Force, depth: Newtons }
 // A dip that's shallower than this isn't worth reporting as a buckle.
 const least_buckle: Threshold = 1
 
+// A steady load only brings the force back to about where it was, so this close is back.
+const recovery_margin: Newtons = 1
+
 pub type Dips {
   pub readonly threshold: Threshold,
   pub readonly force: Force = 0,
@@ -27,8 +30,26 @@ pub type Dips {
 
   // The deepest that the dip has been since the peak.
   deepest: Force = 0,
+
+  // The force that the carton has to get back to. That's the peak, unless it's in a dip that began
+  // lower down, after the press had taken some force off.
+  fell_from: Force = 0,
 }
   claim @force <= @crest and @crest + @earlier_loss <= @peak
+  claim @dip() <= @deepest and @fell_from <= @peak
+
+  // It's only below the peak while the force has yet to come back to it.
+  claim if @fell_from < @peak {
+    @force < @fell_from - recovery_margin and @deepest > recovery_margin
+  }
+  claim if @earlier_loss <= recovery_margin < @crest - @force { @fell_from == @crest }
+
+  // No buckle that the carton has recovered from is left unreported.
+  claim if @first_buckle is none
+      and @deepest > recovery_margin
+      and reaches(@deepest, least_buckle, @peak) {
+        @force < @fell_from - recovery_margin
+      }
 
 pub fn Dips.new(threshold: Threshold) -> Dips {
   claim result.threshold == threshold and result.peak == 0 and result.dip() == 0
@@ -62,32 +83,45 @@ pub fn Dips.observe(edit self, force: Force, is_pushing: Bool) {
       @first_buckle is not none
     }
   }
+
   claim @deepest == if force > old @peak { 0 } else { max(old @deepest, @dip()) }
 
   // A buckle is only reported as the force rises back to it, so a collapse never is. Its depth is a
   // dip's, so unloading never is either.
   claim if old @first_buckle is none and @first_buckle is some(buckle) {
-    force > old @force and force >= buckle.force - 1
-      and buckle.depth == old @deepest and buckle.depth.units * 100 >= old @peak.units
+    force > old @force
+      and force >= buckle.force - 1
+      and buckle.depth == old @deepest
+      and buckle.depth.units * 100 >= old @peak.units
   }
 
   // The first buckle stays.
   claim if old @first_buckle is not none { @first_buckle == old @first_buckle }
 
-  if force > @peak {
+  loss = if is_pushing { @earlier_loss } else { @dip() }
+
+  // A dip that never left the margin has to pass the peak.
+  if force > @peak or (@deepest > recovery_margin and force >= @fell_from - recovery_margin) {
     if @first_buckle is none and reaches(@deepest, least_buckle, @peak) {
-      @first_buckle = Buckle { force: @peak, depth: @deepest }
+      @first_buckle = Buckle { force: @fell_from, depth: @deepest }
     }
 
+    @fell_from = max(@peak, force)
+  }
+
+  if force > @peak {
     @peak = force
     @deepest = 0
   }
 
-  loss = if is_pushing { @earlier_loss } else { @dip() }
   @crest = if is_pushing { max(@crest, force) } else { force }
   @earlier_loss = min(loss, @peak - @crest)
   @force = force
-  @deepest = max(@deepest, @dip())
+  fall = @crest - force
+  @deepest = max(@deepest, @earlier_loss + fall)
+
+  // A fall starts a dip of its own, unless it takes up one that was interrupted.
+  if @earlier_loss <= recovery_margin < fall { @fell_from = @crest }
 }
 
 pub fn Dips.has_collapsed(self) -> Bool {

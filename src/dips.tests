@@ -23,10 +23,37 @@ test "small dips don't add up if the carton recovers between them" {
 }
 
 test "the first dip that's recovered from is the buckle" {
-  expect pushed([1000, 900, 1000]).first_buckle is none
+  expect pushed([1000, 900, 998.999]).first_buckle is none
+  expect pushed([1000, 900, 999]).first_buckle == Buckle { force: 1000, depth: 100 }
   expect pushed([1000, 991, 1200]).first_buckle is none
   expect pushed([1000, 900, 950, 1200, 1000, 1300]).first_buckle
     == Buckle { force: 1000, depth: 100 }
+}
+
+test "a dip of 1 N or less has to pass the peak" {
+  expect pushed([50, 49, 49, 49.5, 50]).first_buckle is none
+  expect pushed([50, 49, 50.001]).first_buckle == Buckle { force: 50, depth: 1 }
+  expect pushed([50, 48.999, 49]).first_buckle == Buckle { force: 50, depth: 1.001 }
+}
+
+test "a dip under a lighter load only has to get back to that load" {
+  var dips = pushed([1000, 999.5])
+  dips.observe(800, is_pushing: false)
+  dips.push([800, 700, 798.999])
+  expect dips.first_buckle is none
+
+  dips.push([799, 1100])
+  expect dips.first_buckle == Buckle { force: 800, depth: 100.5 }
+}
+
+test "an interrupted dip still has to get back to where it began" {
+  var dips = pushed([1000, 995])
+  dips.observe(0, is_pushing: false)
+  dips.push([995, 900, 998])
+  expect dips.first_buckle is none
+
+  dips.push([999])
+  expect dips.first_buckle == Buckle { force: 1000, depth: 100 }
 }
 
 test "a dip outlasts an unloading, which adds nothing to it" {

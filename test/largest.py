@@ -1,6 +1,6 @@
 #!/usr/bin/env python3
 """Runs the built server at its largest sizes: top speed, the longest line, a million samples in
-the buffer, full pages and many readers at once."""
+the buffer, full pages, many readers at once, and a rise that fills the stiffness gauge."""
 import os
 import socket
 import subprocess
@@ -67,12 +67,23 @@ def check_presets(client):
         assert result["ending"] == ending and abs(float(result["peak"]) / peak - 1) < 0.001, result
 
 
+def check_slow_rise(client):
+    """The force goes up by 0.001 N in a tick, so the gauge keeps as many readings as it ever can."""
+    for command in ["retract", "wait 30", "reset", "carton single-wall slack=0 creep=0"]:
+        client.ask(command)
+    client.ask("run ramp force 200 at 0.1")
+    assert client.ask("wait 120")["state"] == "idle"
+    result = client.ask("result")
+    assert (result["ending"], result["stiffness"]) == ("completed", "500.0"), result
+
+
 options = ["--listen", f"127.0.0.1:{PORT}", "--speed", "1000", "--buffer", str(BUFFER)]
 server = subprocess.Popen([os.environ["PROGRAM"], *options], stdout=subprocess.PIPE)
 try:
     assert server.stdout.readline().startswith(b"listening")
     check_long_test(Client())
     check_presets(Client())
+    check_slow_rise(Client())
 finally:
     server.terminate()
 assert server.wait(10) == 0

@@ -65,7 +65,7 @@ Lengths are in mm, forces in N and times in simulated seconds. The *position* is
 
 MODE is `position` (0 to 100 mm, at up to 600 mm/min) or `force` (0 to 10,000 N, at up to 5000 N/s). The settings are `threshold`, the percentage of its peak that a carton has to lose to have collapsed (1 to 100, and 20 by default), and `interval`, the time between samples (from 0.01, and 0.1 by default).
 
-A result's `ending` is `completed`, `collapse`, `overload`, `end_of_stroke` or `stopped`, or `none` while the test runs. `stiffness` is the steepest stretch of the loading curve, in N/mm. `buckle` is the force before the first dip that the carton recovered from, and `buckle_dip` is how many newtons deep that was. Those three are `none` until they're seen.
+A result's `ending` is `completed`, `collapse`, `overload`, `end_of_stroke` or `stopped`, or `none` while the test runs. `stiffness` is the steepest rise of at least 20 N anywhere in that test's curve, in N/mm. `buckle` is the force before the first dip that the carton recovered from, by getting back to within 1 N of that force, and `buckle_dip` is how many newtons deep that was. Those three are `none` until they're seen.
 
 ### Samples
 
@@ -88,10 +88,12 @@ Each is a line of `number test step time position deflection force`. Numbers sta
 - The press never refuses to retract, and then rises at full speed until it's at the top or is stopped. An overload never holds back an upward move.
 - A test only ends in a collapse if its last force is below its peak by at least the chosen threshold.
 - A dip only grows by force that's lost while the press pushes, and no test goes on once a dip reaches the threshold. Telling pushing from easing off is only tested.
+- A test has a buckle to report once a dip of over 1 N and at least 1% has come back to within 1 N of the test's peak. If the dip is all in one push, with no more than 1 N still lost from earlier ones, the top of that push is enough.
+- A buckle is only reported as the force rises back to within 1 N of it, or beyond. It's as deep as a dip was, and never changes afterward.
 - The buffer gives back the samples that were put in it, in order. It skips only those that no longer fit, and counts them exactly.
 - A carton's dent never shrinks.
 - No arithmetic or index in this program's own code can fail, apart from counters and a test's clock, which would need thousands of years, and one division in the stiffness gauge. Those are checked at run time.
 
 ## What's only tested
 
-That the flex is subtracted correctly, the cartons' curves and creep, the control loop's rates and smooth changes of mode, the stiffness and buckle figures, when samples are taken, keeping time, and all of the protocol, including that each command reaches the right rule and that replies show the right numbers.
+That the flex is subtracted correctly, the cartons' curves and creep, the control loop's rates and smooth changes of mode, the stiffness, which force a buckle is said to have fallen from, when samples are taken, keeping time, and all of the protocol, including that each command reaches the right rule and that replies show the right numbers.

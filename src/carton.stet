@@ -111,6 +111,9 @@ fn Carton.strength_at(self, deflection: Position) -> Force {
 
 // How hard the carton would push back on a plate at this deflection.
 pub fn Carton.force_at(self, deflection: Position) -> Force {
+  // A dent is real: the carton doesn't touch a plate that's above it.
+  claim if deflection <= @dent { result == 0 }
+
   if deflection <= @dent { return 0 }
   min(spring_force(deflection - @dent, @design.stiffness), @strength_at(deflection))
 }

@@ -34,6 +34,25 @@ pub type Press {
     if old @frame.is_overloaded { @frame.is_overloaded }
   }
 
+  // No retraction is waiting behind a test, to move the crosshead once that ends.
+  claim if @run is some(run) and run.ending is none { not @is_retracting }
+
+  // An idle press stays where it is, and only a new test or a retraction sets it going.
+  claim every method {
+    if old @activity() is :idle { @frame.position == old @frame.position }
+  }
+  claim every method except [start, retract] {
+    if old @activity() is :idle { @activity() is :idle }
+  }
+
+  // A test's result stays as it was when it ended, until the next test starts.
+  claim every method except [start] {
+    if old @activity() is not :testing { identical(@run, old @run) }
+  }
+
+  // A dent stays until the carton is replaced.
+  claim every method except [load] { @frame.carton.dent >= old @frame.carton.dent }
+
 pub fn Press.new(capacity: Capacity) -> Press {
   Press { frame: Frame(carton.single_wall), samples: Buffer(capacity) }
 }
@@ -56,6 +75,9 @@ pub fn Press.tick(edit self) {
     @frame.position == max(old @frame.position - max_travel, 0)
       and (@activity() is :retracting) == (@frame.position > 0)
   }
+
+  // A test that has ended leaves the press idle.
+  claim if old @activity() is :testing and @run?.ending is not none { @activity() is :idle }
 
   if edit @run is some(run) and run.ending is none {
     step = run.step + 1
@@ -91,7 +113,7 @@ pub fn Press.start(edit self, take plan: Plan) {
 }
 
 pub fn Press.stop(edit self) {
-  claim @activity() is :idle
+  claim @activity() is :idle and @frame.position == old @frame.position
 
   if edit @run is some(run) { run.stop() }
   @is_retracting = false

@@ -14,6 +14,16 @@ test "a test is sampled at each interval, and at its end" {
     == ["1 0.10 1.000000", "1 0.20 2.000000", "2 0.30 2.000000", "2 0.35 2.000000"]
 }
 
+test "after a collapse the crosshead stays where it is, and the carton relaxes under it" {
+  var press = Press(capacity: 10)
+  press.start(Plan { steps: crush.steps + [:once(:ramp_position(0, 600))] })
+  press.finish()
+  ended = copy press.frame
+  for _ in 0..1000 { press.tick() }
+  expect press.run?.ending == :collapse and press.frame.position == ended.position
+  expect press.frame.force < ended.force and press.frame.carton.dent > ended.carton.dent
+}
+
 test "the carton, the limit and the plan can't change during a test" {
   var press = Press(capacity: 10)
   press.start(crush)

@@ -50,6 +50,11 @@ pub type Press {
     if old @activity() is not :testing { identical(@run, old @run) }
   }
 
+  claim every method except [start] { @test_count == old @test_count }
+
+  // Samples are only taken as time passes in a test.
+  claim every method except [tick] { @samples.history == old @samples.history }
+
   // A dent stays until the carton is replaced.
   claim every method except [load] { @frame.carton.dent >= old @frame.carton.dent }
 
@@ -64,6 +69,8 @@ pub fn bench(capacity: Capacity) -> SharedState<Press> {
 }
 
 pub fn Press.activity(self) -> Activity {
+  claim (result is :testing) == (@run is some(run) and run.ending is none)
+
   if @run is some(run) and run.ending is none { return :testing }
   if @is_retracting { :retracting } else { :idle }
 }
@@ -78,6 +85,30 @@ pub fn Press.tick(edit self) {
 
   // A test that has ended leaves the press idle.
   claim if old @activity() is :testing and @run?.ending is not none { @activity() is :idle }
+
+  // A test's clock counts its ticks. It takes one sample at each interval and one at its end, with
+  // that tick's readings, and no others are taken.
+  claim if old @activity() is not :testing { @samples.history == old @samples.history }
+  claim if old @run is some(was) and was.ending is none {
+    @run is some(run)
+      and run.time == was.time + 0.01
+      and run.plan == was.plan
+      and if run.time.units % was.plan.settings.interval.units == 0 or run.ending is not none {
+        @samples.history
+          == old @samples.history + [
+            Sample {
+              test: old @test_count,
+              step: was.step + 1,
+              time: run.time,
+              position: @frame.position,
+              deflection: @frame.deflection(),
+              force: @frame.force,
+            },
+          ]
+      } else {
+        @samples.history == old @samples.history
+      }
+  }
 
   if edit @run is some(run) and run.ending is none {
     step = run.step + 1
@@ -105,6 +136,21 @@ fn Press.check_idle(self) {
 }
 
 pub fn Press.start(edit self, take plan: Plan) {
+  // An idle press that isn't overloaded takes any plan.
+  claim if old @activity() is :idle and not old @frame.is_overloaded { succeeds }
+  claim if old @activity() is not :idle { fails }
+  claim if fails { identical(self, old self) }
+
+  // The test has the next number and the settings that were asked for, and its clock starts at 0.
+  claim if succeeds {
+    @test_count == old @test_count + 1
+      and @run is some(run)
+      and run.plan == old plan
+      and run.time == 0
+      and run.step == 0
+      and run.ending is none
+  }
+
   @check_idle()
   run = Run(plan, @frame)
   if @frame.is_overloaded and run.servo.squeezes { fail Refusal.overload }

@@ -14,6 +14,18 @@ test "a test is sampled at each interval, and at its end" {
     == ["1 0.10 1.000000", "1 0.20 2.000000", "2 0.30 2.000000", "2 0.35 2.000000"]
 }
 
+test "a test that ends at an interval is sampled once there, and stopping one adds no sample" {
+  var press = Press(capacity: 10)
+  press.start(Plan { steps: [:once(:hold(:position, 0.2))] })
+  press.finish()
+  press.start(crush)
+  for _ in 0..15 { press.tick() }
+  if each(true, false) { press.stop() } else { press.retract() }
+  for _ in 0..20 { press.tick() }
+  page = press.samples.page(0, 10) else panic("there's no page")
+  expect page.samples.map(sample => "{sample.test} {sample.time}") == ["1 0.10", "1 0.20", "2 0.10"]
+}
+
 test "after a collapse the crosshead stays where it is, and the carton relaxes under it" {
   var press = Press(capacity: 10)
   press.start(Plan { steps: crush.steps + [:once(:ramp_position(0, 600))] })

@@ -19,9 +19,11 @@ pub type Buffer {
   pub readonly capacity: Capacity,
   pub readonly taken: Size = 0,
   kept: Table<Int, Sample> = Table(),
-  history: ProofOnly<List<Sample>> = proof_only([]),
+  pub readonly history: ProofOnly<List<Sample>> = proof_only([]),
 }
   claim @history.size == @taken
+
+  claim every method { @capacity == old @capacity }
 
   // The buffer has the newest samples under their own numbers, and nothing else.
   claim every number in max(@taken - @capacity, 0)..@taken { @kept.get(number) == @history[number] }
@@ -32,7 +34,11 @@ pub type Buffer {
 // A run of samples, the first of which has the number `first`.
 pub data Page { lost: Size, first: Size, samples: List<Sample> }
 
-pub fn Buffer.new(capacity: Capacity) -> Buffer { Buffer { capacity } }
+pub fn Buffer.new(capacity: Capacity) -> Buffer {
+  claim result.capacity == capacity and result.taken == 0
+
+  Buffer { capacity }
+}
 
 pub fn Buffer.visit_tables(edit self, edit visitor: Visitor) { @kept.visit(edit visitor) }
 

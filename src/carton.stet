@@ -50,7 +50,27 @@ const longest_curve: Mm = 15_000
 // A corner of the curve that's drawn above.
 data Knot { deflection: Mm, force: Force } where deflection >= 0
 
+// The curve never turns back, and nowhere rises more steeply than the stiffest carton, at 0.005 N
+// for each nanometre. Only its second rise can be so small that rounding leaves it no width.
+spec fn is_gradual(knots: [Knot; 5]) -> Bool {
+  0 < knots[0].deflection < knots[1].deflection
+    and knots[0].force.units <= 5 * knots[0].deflection.units + 4
+    and knots[2].force <= knots[1].force
+    and knots[4].force <= knots[3].force
+    and knots[0].leads_to(knots[1])
+    and knots[1].leads_to(knots[2])
+    and knots[2].leads_to(knots[3])
+    and knots[3].leads_to(knots[4])
+}
+
+spec fn Knot.leads_to(self, to: Knot) -> Bool {
+  @deflection <= to.deflection
+    and (to.force - @force).units <= 5 * (to.deflection - @deflection).units + 4
+}
+
 fn Design.knots(self) -> [Knot; 5] {
+  claim is_gradual(result)
+
   seating = share(@buckle, 2)
   seated = Knot { deflection: @slack + give(seating, @stiffness), force: seating }
   buckled = Knot { deflection: @slack + give(@buckle, @stiffness), force: @buckle }
@@ -91,6 +111,8 @@ pub type Carton {
   // Creep that hasn't yet added up to a nanometre of dent.
   crept_picometres: Picometres = 0,
 }
+  claim is_gradual(@knots)
+
   // A dent never comes out.
   claim every method { @dent >= old @dent }
 
@@ -116,6 +138,33 @@ pub fn Carton.force_at(self, deflection: Position) -> Force {
 
   if deflection <= @dent { return 0 }
   min(spring_force(deflection - @dent, @design.stiffness), @strength_at(deflection))
+}
+
+// One more nanometre adds next to no force, so the plate can always come to rest on the carton.
+pub proof fn Carton.has_no_jump(self, deflection: Position) {
+  require deflection < units.stroke
+
+  claim @force_at(deflection + Mm.units(1)) <= @force_at(deflection) + 0.02
+
+  origin = Knot { deflection: 0, force: 0 }
+  origin.line_is_gradual(@knots[0], deflection)
+  @knots[0].line_is_gradual(@knots[1], deflection)
+  @knots[1].line_is_gradual(@knots[2], deflection)
+  @knots[2].line_is_gradual(@knots[3], deflection)
+  @knots[3].line_is_gradual(@knots[4], deflection)
+  prove @strength_at(deflection + Mm.units(1)) <= @strength_at(deflection) + 0.02
+}
+
+proof fn Knot.line_is_gradual(self, to: Knot, deflection: Position) {
+  require @leads_to(to) and deflection < units.stroke
+
+  spec next = deflection + Mm.units(1)
+  claim if @deflection <= deflection < to.deflection {
+    spec next_force = if next < to.deflection { @force_toward(to, next) } else { to.force }
+    next_force <= @force_toward(to, deflection) + 0.009
+  }
+
+  claim if next == @deflection < to.deflection { @force_toward(to, next) == @force }
 }
 
 // Spends one tick under a plate at this deflection.

@@ -47,6 +47,12 @@ pub fn Frame.drive(edit self, travel: Mm) {
     @position == min(old @position + min(travel, max_travel), stroke)
   }
 
+  // The deflection is the carton's: squeezed that far, to within 2 nm, it gives the force that's
+  // read.
+  claim any plate: Position {
+    0 <= @deflection() - plate <= 0.000002 and (old @carton).force_at(plate) == @force
+  }
+
   most_down: Mm = if @is_overloaded { 0 } else { max_travel }
   @position = (@position + travel.clamp(-max_travel, most_down)).clamp(0, stroke)
 
@@ -60,8 +66,15 @@ pub fn Frame.drive(edit self, travel: Mm) {
 // up to the crosshead's travel. No carton softens as steeply as the frame is stiff, so there's just
 // one such place.
 fn plate_position(carton: Carton, crosshead: Position) -> Position {
+  claim 0 <= crosshead - flex(carton.force_at(result)) - result <= 0.000002
+
   var low: Position = 0, high: Position = crosshead
   while low < high {
+    invariant low <= high <= crosshead and low + flex(carton.force_at(low)) <= crosshead
+    invariant if high < crosshead {
+      high + Mm.units(1) + flex(carton.force_at(high + Mm.units(1))) > crosshead
+    }
+
     middle = Mm.units((low.units + high.units + 1) / 2)
     if middle + flex(carton.force_at(middle)) <= crosshead {
       low = middle
@@ -70,13 +83,19 @@ fn plate_position(carton: Carton, crosshead: Position) -> Position {
     }
   }
 
+  proof if low < crosshead { carton.has_no_jump(low) }
   low
 }
 
 fn flex(force: Force) -> Mm { units.give(force, stiffness) }
 
 // The carton's deflection, as the press works it out from its two sensors.
-pub fn Frame.deflection(self) -> Deflection { @position - flex(@force) }
+pub fn Frame.deflection(self) -> Deflection {
+  // The frame flexes by 1 mm for each 10,000 N, which is a nanometre for each whole 0.01 N.
+  claim result.units == @position.units - @force.units / 10
+
+  @position - flex(@force)
+}
 
 pub fn Frame.set_limit(edit self, limit: Limit) {
   @limit = limit

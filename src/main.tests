@@ -81,6 +81,16 @@ test "a crush reports the carton's stiffness, buckle and peak strength" {
   })
 }
 
+test "the status, a sample and the result all give the deflection without the flex" {
+  with_server(() => {
+    expect send("a", "carton single-wall creep=0") == "ok"
+    expect outcome_of("ramp position 4.1 at 600")
+      .contains(" peak=1000.000 peak_deflection=4.000000 ")
+    expect send("a", "status").contains(" position=4.100000 deflection=4.000000 force=1000.000 ")
+    expect send("a", "samples 4 1").ends_with("\n4 1 1 0.41 4.100000 4.000000 1000.000")
+  })
+}
+
 test "force cycles below the starting load show the stiffness" {
   outcome =
     outcome_on("single-wall", ["ramp force 1000 at 100", "cycle force 100 1000 at 100 times 5"])

@@ -49,6 +49,10 @@ pub type Run {
   claim if @ending == :collapse { @dips.has_collapsed() }
 
 pub fn Run.new(take plan: Plan, frame: Frame) -> Run {
+  // The curve begins at the press's present readings.
+  claim result.dips.force == frame.force and result.dips.peak == frame.force
+  claim result.peak_deflection == frame.deflection()
+
   first_leg = plan.steps[0].leg(0) else panic("every step has a leg")
   var dips = Dips(plan.settings.threshold)
   dips.observe(frame.force, is_pushing: false)
@@ -62,6 +66,10 @@ pub fn Run.tick(edit self, edit frame: Frame) {
 
   // The curve that's judged is the load cell's.
   claim @dips.force == frame.force and @dips.peak == max(old @dips.peak, frame.force)
+
+  // The peak's deflection is the carton's, in the first tick that read that force.
+  claim @peak_deflection
+    == if frame.force > old @dips.peak { frame.deflection() } else { old @peak_deflection }
 
   // An overload ends the test in the tick that it happens.
   claim if frame.is_overloaded and not old frame.is_overloaded { @ending == :overload }
@@ -103,5 +111,8 @@ fn Run.begin_next_leg(edit self, frame: Frame) {
 }
 
 pub fn Run.stop(edit self) {
+  // Stopping changes nothing that the test has found.
+  claim identical(self, Run { ..old self, ending: old @ending else :stopped })
+
   if @ending is none { @ending = :stopped }
 }

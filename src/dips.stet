@@ -3,6 +3,9 @@
 // Force also falls when the press eases off, or holds still while the carton relaxes. That says
 // nothing about the carton's strength, so a dip is only the force that's lost while the press
 // pushes. A dip that's interrupted is taken up again by the next push.
+//
+// Under force control, creep keeps the force a little short of the load. That looks like the start
+// of a dip, so it's dropped if the push ends with the carton still bearing its load.
 import ./units { Force, Newtons, Percent }
 
 pub type Threshold = Percent where 1 <= it <= 100
@@ -34,6 +37,9 @@ pub type Dips {
   // The force that the carton has to get back to. That's the peak, unless it's in a dip that began
   // lower down, after the press had taken some force off.
   fell_from: Force = 0,
+
+  // Whether the latest force was within 1 N of a load that the press was aiming for.
+  is_on_load: Bool = false,
 }
   claim @force <= @crest and @crest + @earlier_loss <= @peak
   claim @dip() <= @deepest and @fell_from <= @peak
@@ -60,7 +66,7 @@ pub fn Dips.new(threshold: Threshold) -> Dips {
 // How much strength the carton has lost since its peak.
 pub fn Dips.dip(self) -> Force { @earlier_loss + (@crest - @force) }
 
-pub fn Dips.observe(edit self, force: Force, is_pushing: Bool) {
+pub fn Dips.observe(edit self, force: Force, is_pushing: Bool, is_on_load: Bool = false) {
   claim @force == force and @peak == max(old @peak, force) and @threshold == old @threshold
 
   // The dip only grows by force that's lost under a push.
@@ -71,6 +77,14 @@ pub fn Dips.observe(edit self, force: Force, is_pushing: Bool) {
 
   // So in one unbroken push, the dip is simply the drop from the peak.
   claim if is_pushing and old @dip() == old @peak - old @force { @dip() == @peak - force }
+
+  // A push that ends on its load, within 1 N of its top, leaves no loss behind. Any other leaves
+  // all of it, so a collapse can't hide in many small pushes.
+  claim @is_on_load == is_on_load
+  claim if not is_pushing and force <= old @force {
+    spec was_only_lag = old @is_on_load and old @crest - old @force <= 1
+    @dip() == if was_only_lag { old @earlier_loss } else { old @dip() }
+  }
 
   // Easing off or holding still never makes a sound carton count as collapsed.
   claim if not is_pushing and not old @has_collapsed() { not @has_collapsed() }
@@ -98,7 +112,8 @@ pub fn Dips.observe(edit self, force: Force, is_pushing: Bool) {
   // The first buckle stays.
   claim if old @first_buckle is not none { @first_buckle == old @first_buckle }
 
-  loss = if is_pushing { @earlier_loss } else { @dip() }
+  was_only_lag = @is_on_load and @crest - @force <= recovery_margin
+  loss = if is_pushing or was_only_lag { @earlier_loss } else { @dip() }
 
   // A dip that never left the margin has to pass the peak.
   if force > @peak or (@deepest > recovery_margin and force >= @fell_from - recovery_margin) {
@@ -117,6 +132,7 @@ pub fn Dips.observe(edit self, force: Force, is_pushing: Bool) {
   @crest = if is_pushing { max(@crest, force) } else { force }
   @earlier_loss = min(loss, @peak - @crest)
   @force = force
+  @is_on_load = is_on_load
   fall = @crest - force
   @deepest = max(@deepest, @earlier_loss + fall)
 

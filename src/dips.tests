@@ -66,6 +66,15 @@ test "a dip outlasts an unloading, which adds nothing to it" {
   expect dips.has_collapsed()
 }
 
+test "a push only leaves no loss if it ends on its load, and within 1 N of its top" {
+  (force, is_on_load, left): (Force, Bool, Force) =
+    each((999, true, 0), (999, false, 1), (998.999, true, 1.001))
+  var dips = pushed([1000])
+  dips.observe(force, is_pushing: true, is_on_load)
+  dips.observe(500, is_pushing: false)
+  expect dips.dip() == left
+}
+
 test "a wobble far below an earlier peak is only as deep as the wobble" {
   var dips = pushed([1000])
   dips.observe(300, is_pushing: false)

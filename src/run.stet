@@ -82,7 +82,8 @@ pub fn Run.tick(edit self, edit frame: Frame) {
 
   @gauge.observe(frame.force, frame.deflection(), @servo.is_unloading(travel))
   if frame.force > @dips.peak { @peak_deflection = frame.deflection() }
-  @dips.observe(frame.force, not was_overloaded and @servo.is_pushing(travel, frame.force))
+  is_pushing = not was_overloaded and @servo.is_pushing(travel, frame.force)
+  @dips.observe(frame.force, is_pushing, @servo.is_on_load(frame.force))
 
   // A test that begins overloaded may go on for as long as it's backing off.
   if frame.is_overloaded and (@servo.squeezes or not was_overloaded) {

@@ -147,6 +147,25 @@ test "no sequence makes a dip of 8% into one of 9%, or hides the real collapse" 
   expect 2990 < run.dips.peak <= 3000 and 2715 < run.dips.force <= 2730
 }
 
+// Eases the load down from `from`, and holds it for a second on each stair.
+fn stairs(from: Int, count: Int, drop: Int) -> List<Step> {
+  var steps = List<Step>()
+  for stair in 0..count {
+    steps += [:once(:ramp_force(units.Newtons(from - stair * drop), 500)), :once(:hold(:force, 1))]
+  }
+
+  steps
+}
+
+test "the force's lag behind creep doesn't add up to a collapse or a buckle" {
+  holds: List<Step> = [:once(:hold(:position, 0.1)), :once(:hold(:force, 0.5))]
+  many_holds = each(stairs(2800, 100, 2), List.filled(100, holds).join([]))
+  steps = [Step.once(:ramp_force(2800, 500))] + many_holds + [crush]
+  run = run_with(Design { ..damp, dip: 0 }, steps, threshold: 1)
+  expect run.ending == :collapse and run.step == steps.size - 1
+  expect run.dips.first_buckle is none
+}
+
 // Where a force ramp goes, in tens of newtons. They're close, so that rises fall on both sides of
 // 20 N.
 type Target = Int where 1 <= it <= 6
@@ -235,6 +254,15 @@ test "a carton that buckles and bears its load again is reported, whatever it bo
   expect run.dips.first_buckle is some(buckle)
     and load - 5 <= buckle.force <= load + 1
     and (buckle.force - buckle.depth - lowest).abs() <= 1
+}
+
+test "a buckle is reported after the load was eased down in stairs" {
+  // It takes some 20 s to creep as far as its buckle, which is after the last stair.
+  design = Design { ..creeper, stiffness: 200 }
+  var frame = Frame(design)
+  var run = Run(Plan { steps: stairs(960, 12, 2) + [:once(:hold(:force, 600))] }, frame)
+  while run.ending is none and frame.deflection() < 7.9 { run.tick(edit frame) }
+  expect run.dips.first_buckle is some(buckle) and (buckle.force - 938).abs() <= 1
 }
 
 test "neither unloading nor the collapse is ever a buckle" (moves: [Move; 8]) {

@@ -55,11 +55,15 @@ pub fn Servo.new(leg: Leg, position: Position, force: Force) -> Servo {
 // Starts the next leg. It keeps a setpoint that was reached, so that a hold after a ramp to 500 N
 // holds 500 N, and not the 499 N at which the ramp ended.
 pub fn Servo.followed_by(self, leg: Leg, position: Position, force: Force) -> Servo {
-  was_reached = @controls_force() and (@setpoint - force).abs() <= force_tolerance
-  Servo(leg, position, if was_reached { @setpoint } else { force })
+  Servo(leg, position, if @is_on_load(force) { @setpoint } else { force })
 }
 
 pub fn Servo.controls_force(self) -> Bool { @leg is :ramp_force(_, _) | :hold(:force, _) }
+
+// Whether the carton bears the force that the loop is aiming for.
+pub fn Servo.is_on_load(self, force: Force) -> Bool {
+  @controls_force() and (@setpoint - force).abs() <= force_tolerance
+}
 
 // How far down the crosshead should go in the next tick.
 pub fn Servo.next_travel(edit self, position: Position, force: Force) -> Mm {

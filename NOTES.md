@@ -28,6 +28,7 @@
 - When a test ends, the crosshead stays where it is, and the carton goes on relaxing under it.
 - A force ramp ends within 1 N of its target. It slows down while the force lags, as it does in slack or in a buckle.
 - Creep keeps a controlled force up to 0.6 N short of its load. So if a push ends within 1 N of its load and of its own highest force, what it lost doesn't count toward a dip.
+- A dip that's interrupted is won back as the force returns to where it began, even if that's below the test's peak.
 - A dip is reported as a buckle if it was at least 1% of the test's peak deep, and the force then rose back to within 1 N of the peak that it fell from, in any kind of step. A dip of 1 N or less has to pass the peak. One that's still there when the test ends isn't a buckle.
 - Stiffness is measured over every rise of at least 20 N in the test's own curve, even one below its starting load or an earlier peak. Unloading gives none, and smaller rises don't add up across it. They do across a hold.
 - Samples are only taken during a test: at each interval, and in the tick that it ends by itself. `stop` and `retract` add none.

@@ -31,6 +31,9 @@ pub type Dips {
   // What earlier pushes lost, and the carton hasn't won back.
   earlier_loss: Force = 0,
 
+  // The force at which the carton has won all of that back. It's where the loss began.
+  lost_from: Force = 0,
+
   // The deepest that the dip has been since the peak.
   deepest: Force = 0,
 
@@ -41,7 +44,7 @@ pub type Dips {
   // Whether the latest force was within 1 N of a load that the press was aiming for.
   is_on_load: Bool = false,
 }
-  claim @force <= @crest and @crest + @earlier_loss <= @peak
+  claim @force <= @crest and @crest + @earlier_loss <= @lost_from <= @peak
   claim @dip() <= @deepest and @fell_from <= @peak
 
   // It's only below the peak while the force has yet to come back to it.
@@ -49,6 +52,12 @@ pub type Dips {
     @force < @fell_from - recovery_margin and @deepest > recovery_margin
   }
   claim if @earlier_loss <= recovery_margin < @crest - @force { @fell_from == @crest }
+
+  // A dip of over 1 N falls from where its loss began, less any small loss that it took over.
+  claim if @earlier_loss == 0 { @lost_from == @crest }
+  claim if @dip() > recovery_margin or @fell_from < @peak {
+    @lost_from - recovery_margin <= @fell_from <= @lost_from
+  }
 
   // No buckle that the carton has recovered from is left unreported.
   claim if @first_buckle is none
@@ -77,6 +86,12 @@ pub fn Dips.observe(edit self, force: Force, is_pushing: Bool, is_on_load: Bool 
 
   // So in one unbroken push, the dip is simply the drop from the peak.
   claim if is_pushing and old @dip() == old @peak - old @force { @dip() == @peak - force }
+
+  // Small dips never add up: one that was over 1 N is gone once the force is back where it began.
+  claim if old @dip() > 1 and force >= old @fell_from { @dip() <= 1 }
+
+  // Until the force nears where they began, earlier losses all stay.
+  claim @dip() >= min(old @earlier_loss, old @lost_from - force)
 
   // A push that ends on its load, within 1 N of its top, leaves no loss behind. Any other leaves
   // all of it, so a collapse can't hide in many small pushes.
@@ -130,14 +145,20 @@ pub fn Dips.observe(edit self, force: Force, is_pushing: Bool, is_on_load: Bool 
   }
 
   @crest = if is_pushing { max(@crest, force) } else { force }
-  @earlier_loss = min(loss, @peak - @crest)
+  @earlier_loss = min(loss, max(@lost_from - @crest, 0))
   @force = force
   @is_on_load = is_on_load
   fall = @crest - force
   @deepest = max(@deepest, @earlier_loss + fall)
 
   // A fall starts a dip of its own, unless it takes up one that was interrupted.
-  if @earlier_loss <= recovery_margin < fall { @fell_from = @crest }
+  is_own_dip = @earlier_loss <= recovery_margin < fall
+  if is_own_dip or @earlier_loss == 0 { @lost_from = @crest + @earlier_loss }
+  if is_own_dip {
+    @fell_from = @crest
+  } else if @earlier_loss + fall > recovery_margin {
+    @fell_from = min(@fell_from, @lost_from)
+  }
 }
 
 pub fn Dips.has_collapsed(self) -> Bool {

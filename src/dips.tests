@@ -56,6 +56,27 @@ test "an interrupted dip still has to get back to where it began" {
   expect dips.first_buckle == Buckle { force: 1000, depth: 100 }
 }
 
+test "a dip that begins in short pushes under a lighter load fell from that load" {
+  var dips = pushed([1000])
+  pushes: List<List<Force>> = [[800, 799.4], [799.4, 798.8], [798.8, 700, 799]]
+  for forces in pushes {
+    dips.observe(500, is_pushing: false)
+    dips.push(forces)
+  }
+
+  expect dips.first_buckle == Buckle { force: 800, depth: 100 }
+}
+
+test "interrupted dips under a lighter load don't add up if the carton recovers between them" {
+  var dips = pushed([1000, each(1000, 999.5)])
+  for _ in 0..100 {
+    dips.observe(0, is_pushing: false)
+    dips.push([500, 495])
+  }
+
+  expect dips.dip() <= 5.5 and dips.first_buckle is none
+}
+
 test "a dip outlasts an unloading, which adds nothing to it" {
   var dips = pushed([1000, 900])
   dips.observe(0, is_pushing: false)

@@ -166,6 +166,23 @@ test "the force's lag behind creep doesn't add up to a collapse or a buckle" {
   expect run.dips.first_buckle is none
 }
 
+test "dips that a creeping carton recovers from don't add up to a collapse" {
+  // A rehearsal finds the position of each crawl, which loses about 5 N.
+  design = Design { ..damp, dip: 0 }
+  var frame = Frame(design), steps: List<Step> = [:once(:ramp_force(2800, 500))]
+  _ = run_on(edit frame, steps)
+  reload: List<Step> = [:once(:ramp_force(2000, 5000)), :once(:ramp_force(2600, 5000))]
+  for _ in 0..10 {
+    _ = run_on(edit frame, reload)
+    crawl: Step = :once(:ramp_position(frame.position + 0.002, 0.1))
+    _ = run_on(edit frame, [crawl])
+    steps += reload + [crawl]
+  }
+
+  run = run_with(design, steps, threshold: 1)
+  expect run.ending == :completed and 3 < run.dips.dip() < 7
+}
+
 // Where a force ramp goes, in tens of newtons. They're close, so that rises fall on both sides of
 // 20 N.
 type Target = Int where 1 <= it <= 6

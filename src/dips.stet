@@ -19,6 +19,30 @@ const least_buckle: Threshold = 1
 // A steady load only brings the force back to about where it was, so this close is back.
 const recovery_margin: Newtons = 1
 
+// One tick of the curve: the force that was read, and how deep the dip was then.
+spec data Point { force: Force, dip: Force }
+
+// Every tick so far, and which of them had the crest, and the start of the loss.
+spec data History { curve: List<Point>, crest_at: Int, lost_at: Int }
+
+spec fn History.followed_by(self, point: Point, is_crest: Bool, starts_at_crest: Bool) -> History {
+  crest_at = if is_crest { @curve.size } else { @crest_at }
+  History {
+    curve: @curve + [point],
+    crest_at,
+    lost_at: if starts_at_crest { crest_at } else { @lost_at },
+  }
+}
+
+// The carton has been in one dip ever since the point at `top`, and no stronger than `force`. That
+// was its force there, plus any loss that it already had, which was 1 N at most.
+spec fn is_dip_from(curve: [Point], top: Int, force: Newtons) -> Bool {
+  0 <= top < curve.size
+    and curve[top].dip <= 1
+    and curve[top].force <= force <= curve[top].force + curve[top].dip
+    and every later in top + 1..curve.size { curve[later].dip > 0 and curve[later].force < force }
+}
+
 pub type Dips {
   pub readonly threshold: Threshold,
   pub readonly force: Force = 0,
@@ -43,6 +67,9 @@ pub type Dips {
 
   // Whether the latest force was within 1 N of a load that the press was aiming for.
   is_on_load: Bool = false,
+
+  history: ProofOnly<History> =
+    proof_only(History { curve: [Point { force: 0, dip: 0 }], crest_at: 0, lost_at: 0 }),
 }
   claim @force <= @crest and @crest + @earlier_loss <= @lost_from <= @peak
   claim @dip() <= @deepest and @fell_from <= @peak
@@ -59,11 +86,23 @@ pub type Dips {
     @lost_from - recovery_margin <= @fell_from <= @lost_from
   }
 
+  // The crest, and the force that a dip fell from, are what the curve says that they are.
+  claim is_dip_from(@history.curve, @history.lost_at, @lost_from)
+  claim if @fell_from < @peak { is_dip_from(@history.curve, @history.lost_at, @fell_from) }
+  claim {
+    spec (curve, crest_at) = (@history.curve, @history.crest_at)
+    0 <= crest_at < curve.size
+      and curve[crest_at] == Point { force: @crest, dip: @earlier_loss }
+      and every later in crest_at + 1..curve.size {
+        curve[later].dip > 0 and curve[later].force < @crest
+      }
+  }
+
   // No buckle that the carton has recovered from is left unreported.
   claim if @first_buckle is none
       and @deepest > recovery_margin
       and reaches(@deepest, least_buckle, @peak) {
-        @force < @fell_from - recovery_margin
+        @force < @fell_from - recovery_margin and @fell_from <= @lost_from
       }
 
 pub fn Dips.new(threshold: Threshold) -> Dips {
@@ -113,6 +152,12 @@ pub fn Dips.observe(edit self, force: Force, is_pushing: Bool, is_on_load: Bool 
     }
   }
 
+  // Any such dip, however it was interrupted, is reported once the force is back where it fell
+  // from.
+  claim if old @deepest > 1 and old @deepest.units * 100 >= old @peak.units {
+    if force >= old @fell_from - 1 { @first_buckle is not none }
+  }
+
   claim @deepest == if force > old @peak { 0 } else { max(old @deepest, @dip()) }
 
   // A buckle is only reported as the force rises back to it, so a collapse never is. Its depth is a
@@ -122,6 +167,13 @@ pub fn Dips.observe(edit self, force: Force, is_pushing: Bool, is_on_load: Bool 
       and force >= buckle.force - 1
       and buckle.depth == old @deepest
       and buckle.depth.units * 100 >= old @peak.units
+  }
+
+  // Its force is the one at which that dip began.
+  claim @history.curve == old @history.curve + [Point { force, dip: @dip() }]
+  claim if old @first_buckle is none and @first_buckle is some(buckle) and buckle.depth > 1 {
+    spec curve = old @history.curve
+    any top in 0..curve.size { is_dip_from(curve, top, buckle.force) }
   }
 
   // The first buckle stays.
@@ -153,12 +205,21 @@ pub fn Dips.observe(edit self, force: Force, is_pushing: Bool, is_on_load: Bool 
 
   // A fall starts a dip of its own, unless it takes up one that was interrupted.
   is_own_dip = @earlier_loss <= recovery_margin < fall
-  if is_own_dip or @earlier_loss == 0 { @lost_from = @crest + @earlier_loss }
+  starts_at_crest = is_own_dip or @earlier_loss == 0
+  if starts_at_crest { @lost_from = @crest + @earlier_loss }
   if is_own_dip {
     @fell_from = @crest
   } else if @earlier_loss + fall > recovery_margin {
     @fell_from = min(@fell_from, @lost_from)
   }
+
+  @history = proof_only(
+    @history.followed_by(
+      Point { force, dip: @earlier_loss + fall },
+      is_crest: fall == 0,
+      starts_at_crest,
+    )
+  )
 }
 
 pub fn Dips.has_collapsed(self) -> Bool {

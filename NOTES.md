@@ -27,6 +27,8 @@
 - An overloaded press runs a test that begins by backing off or holding its position. That test ends as `overload` at its first step that would push, which includes a force hold.
 - When a test ends, the crosshead stays where it is, and the carton goes on relaxing under it.
 - A force ramp ends within 1 N of its target. It slows down while the force lags, as it does in slack or in a buckle.
+- The press pushes in a position ramp that goes down, and in a force hold or a rising force ramp unless the crosshead is going up. A falling force ramp only pushes once the carton has sunk over 1 N below it. An overloaded press never pushes.
+- The press unloads in a position ramp that goes up, and all through a falling force ramp, even one that follows a creeping carton down.
 - Creep keeps a controlled force up to 0.6 N short of its load. So if a push ends within 1 N of its load and of its own highest force, what it lost doesn't count toward a dip.
 - A dip that's interrupted is won back as the force returns to where it began, even if that's below the test's peak.
 - A dip is reported as a buckle if it was at least 1% of the test's peak deep, and the force then rose back to within 1 N of the peak that it fell from, in any kind of step. A dip of 1 N or less has to pass the peak. One that's still there when the test ends isn't a buckle.

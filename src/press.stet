@@ -34,8 +34,10 @@ pub type Press {
     if old @frame.is_overloaded { @frame.is_overloaded }
   }
 
-  // No retraction is waiting behind a test, to move the crosshead once that ends.
-  claim if @run is some(run) and run.ending is none { not @is_retracting }
+  // Only a running test moves the press, and no retraction is waiting to once it ends.
+  claim if @run is some(run) and run.ending is none {
+    run.is_following(@frame) and not @is_retracting
+  }
 
   // An idle press stays where it is, and only a new test or a retraction sets it going.
   claim every method {
@@ -82,6 +84,11 @@ pub fn Press.tick(edit self) {
     @frame.position == max(old @frame.position - max_travel, 0)
       and (@activity() is :retracting) == (@frame.position > 0)
   }
+
+  // In a test, the tick is the test's and nothing more, so what's claimed of that holds here.
+  claim Run.tick.calls.size == if old @activity() is :testing { 1 } else { 0 }
+  claim before Run.tick(run, frame) { identical(old @run, run) and identical(old @frame, frame) }
+  claim every Run.tick(run, frame) returned _ { identical(@run, run) and identical(@frame, frame) }
 
   // A test that has ended leaves the press idle.
   claim if old @activity() is :testing and @run?.ending is not none { @activity() is :idle }
@@ -150,6 +157,8 @@ pub fn Press.start(edit self, take plan: Plan) {
       and run.step == 0
       and run.ending is none
   }
+
+  claim if succeeds { identical(@run, Run(old plan, old @frame)) }
 
   @check_idle()
   run = Run(plan, @frame)

@@ -48,10 +48,38 @@ pub type Run {
   claim if @ending is none { not @dips.has_collapsed() }
   claim if @ending == :collapse { @dips.has_collapsed() }
 
+// The test has kept up with the press: nothing else has moved it since the test last read it.
+pub spec fn Run.is_following(self, frame: Frame) -> Bool {
+  @dips.force == frame.force and @servo.is_on_course(frame.position)
+}
+
+// Whether a tick that took the press from `before` to `after` counts as pushing. `servo` has the
+// tick's leg and setpoint. Under force control, a force that's over 0.003 N above the setpoint
+// sends the crosshead up. A ramp that eases off only pushes if the carton sinks over 1 N below it.
+spec fn pushes(servo: Servo, before: Frame, after: Frame) -> Bool {
+  goes_up = before.force > servo.setpoint + 0.003
+  not before.is_overloaded and match servo.leg {
+    :ramp_position(to, _) => to > before.position
+    :ramp_force(_, _) => not goes_up and (servo.squeezes or after.force < servo.setpoint - 1)
+    :hold(mode, _) => mode is :force and not goes_up
+  }
+}
+
+// Whether it counts as unloading.
+spec fn unloads(servo: Servo, before: Frame, after: Frame) -> Bool {
+  match servo.leg {
+    :ramp_position(_, _) => after.position < before.position
+    :ramp_force(_, _) => not servo.squeezes
+    :hold(_, _) => false
+  }
+}
+
 pub fn Run.new(take plan: Plan, frame: Frame) -> Run {
   // The curve begins at the press's present readings.
   claim result.dips.force == frame.force and result.dips.peak == frame.force
-  claim result.peak_deflection == frame.deflection()
+  claim result.peak_deflection == frame.deflection() and result.is_following(frame)
+  claim result.dips.dip() == 0 and result.dips.first_buckle is none
+  claim result.servo.setpoint == frame.force
 
   first_leg = plan.steps[0].leg(0) else panic("every step has a leg")
   var dips = Dips(plan.settings.threshold)
@@ -63,6 +91,9 @@ pub fn Run.new(take plan: Plan, frame: Frame) -> Run {
 
 pub fn Run.tick(edit self, edit frame: Frame) {
   require @ending is none
+  proved require @is_following(frame)
+
+  claim if @ending is none { @is_following(frame) }
 
   // The curve that's judged is the load cell's.
   claim @dips.force == frame.force and @dips.peak == max(old @dips.peak, frame.force)
@@ -73,6 +104,58 @@ pub fn Run.tick(edit self, edit frame: Frame) {
 
   // An overload ends the test in the tick that it happens.
   claim if frame.is_overloaded and not old frame.is_overloaded { @ending == :overload }
+
+  // Force that I take off myself is never a dip or a collapse: not as the crosshead rises, or is
+  // told to stand still, and not while the force keeps up with a ramp that eases it off.
+  claim {
+    spec is_my_doing = frame.position < old frame.position or match old @servo.leg {
+      :ramp_position(to, _) => to <= old frame.position
+      :ramp_force(to, _) => to < old @servo.setpoint and frame.force >= old @servo.setpoint - 1
+      :hold(mode, _) => mode is :position
+    }
+
+    if is_my_doing { @dips.dip() <= old @dips.dip() and @ending != :collapse }
+  }
+
+  // Force that the carton loses as the crosshead comes down on it always counts, unless a ramp is
+  // easing the load off, and the force is no more than 1 N below where that ramp has got to.
+  claim if frame.position > old frame.position and frame.force <= old frame.force {
+    spec may_be_easing = old @servo.leg is :ramp_force(to, rate)
+      and to <= old @servo.setpoint
+      and frame.force.units >= old @servo.setpoint.units - rate.units.ceil_div(100) - 1000
+    may_be_easing or @dips.dip() == old @dips.dip() + (old frame.force - frame.force)
+  }
+
+  // A collapse ends the test in its own tick. It's called one, unless the press is overloaded.
+  claim if @dips.has_collapsed() {
+    @ending == :collapse or (@ending == :overload and frame.is_overloaded)
+  }
+
+  // The dips and the gauge each see the tick once, with its readings and what the press was doing.
+  claim Servo.next_travel.calls.size == 1
+  claim Dips.observe.calls.size == 1 and Gauge.observe.calls.size == 1
+  claim every Servo.next_travel(servo) returned _ {
+    every Dips.observe(dips, force, is_pushing, is_on_load) returned _ {
+      identical(dips, @dips)
+        and force == frame.force
+        and is_pushing == pushes(servo, old frame, frame)
+        and is_on_load == (servo.controls_force() and -1 <= servo.setpoint - force <= 1)
+    }
+  }
+
+  claim every Servo.next_travel(servo) returned _ {
+    every Gauge.observe(gauge, force, deflection, is_unloading) returned _ {
+      identical(gauge, @gauge)
+        and force == frame.force
+        and deflection == frame.deflection()
+        and is_unloading == unloads(servo, old frame, frame)
+    }
+  }
+
+  // The next leg starts from where the press is, so it knows which way it's going.
+  claim every Servo.new(_, position, force) returned _ {
+    position == frame.position and -1 <= force - frame.force <= 1
+  }
 
   was_overloaded = frame.is_overloaded
   was_at_bottom = frame.position == stroke

@@ -25,24 +25,40 @@ const assumed_stiffness =
   (carton.max_stiffness * frame.stiffness).ceil_div(carton.max_stiffness + frame.stiffness)
 
 pub type Servo {
-  leg: Leg,
+  pub readonly leg: Leg,
 
   // Whether the leg is meant to press on the carton, and not to ease off or stand still.
   pub readonly squeezes: Bool,
 
   // The force that the loop is aiming for in this tick, if it controls force.
-  setpoint: Force,
+  pub readonly setpoint: Force,
 
   elapsed: Seconds = 0,
 
   // The part of a ramp's progress that's still too small to apply.
   remainder: Remainder = 0,
 }
+  // A force ramp squeezes on its way up to its target, and of the holds, only one of force does.
+  claim match @leg {
+    :ramp_position(_, _) => true
+    :ramp_force(to, _) => if @squeezes { @setpoint <= to } else { @setpoint >= to }
+    :hold(mode, _) => @squeezes == (mode is :force)
+  }
+
+  claim every method { @leg == old @leg and @squeezes == old @squeezes }
+
+// A position ramp squeezes on its way down to its target.
+pub spec fn Servo.is_on_course(self, position: Position) -> Bool {
+  if @leg is :ramp_position(to, _) { @squeezes == (position < to) }
+}
 
 type Remainder = Int where 0 <= it < units.ticks_per_minute
 
 // Every leg starts from where the press is, so that a change of mode causes no jolt.
 pub fn Servo.new(leg: Leg, position: Position, force: Force) -> Servo {
+  claim result.leg == leg and result.setpoint == force and result.is_on_course(position)
+  claim if leg is :ramp_force(to, _) { result.squeezes == (to > force) }
+
   squeezes = match leg {
     :ramp_position(to, _) => to > position
     :ramp_force(to, _) => to > force
@@ -55,6 +71,8 @@ pub fn Servo.new(leg: Leg, position: Position, force: Force) -> Servo {
 // Starts the next leg. It keeps a setpoint that was reached, so that a hold after a ramp to 500 N
 // holds 500 N, and not the 499 N at which the ramp ended.
 pub fn Servo.followed_by(self, leg: Leg, position: Position, force: Force) -> Servo {
+  claim result.leg == leg and (result.setpoint - force).abs() <= 1 and result.is_on_course(position)
+
   Servo(leg, position, if @is_on_load(force) { @setpoint } else { force })
 }
 
@@ -67,6 +85,13 @@ pub fn Servo.is_on_load(self, force: Force) -> Bool {
 
 // How far down the crosshead should go in the next tick.
 pub fn Servo.next_travel(edit self, position: Position, force: Force) -> Mm {
+  // A ramp only ever heads for its target, and a hold keeps what it has.
+  claim match @leg {
+    :ramp_position(to, _) => min(position, to) <= position + result <= max(position, to)
+    :ramp_force(to, _) => min(old @setpoint, to) <= @setpoint <= max(old @setpoint, to)
+    :hold(mode, _) => @setpoint == old @setpoint and if mode is :position { result == 0 }
+  }
+
   match @leg {
     :ramp_position(to, speed) => {
       stride = Mm.units(@share_of_tick(per_minute: speed.units * 1000))

@@ -9,38 +9,179 @@ const least_rise: Newtons = 20
 
 data Reading { force: Force, deflection: Deflection }
 
+// One tick of the curve.
+spec data Point { reading: Reading, is_unloading: Bool }
+
+// Whether a stretch that began at `start` is still going: the force has stayed above it ever since,
+// but by less than 20 N, and the press has taken none off.
+spec fn is_open(curve: [Point], start: Int) -> Bool {
+  0 <= start < curve.size and every later in start + 1..curve.size {
+    0 < curve[later].reading.force - curve[start].reading.force < 20
+      and not (curve[later].is_unloading
+        and curve[later].reading.force < curve[later - 1].reading.force)
+  }
+}
+
+// Whether a stretch from this reading to `end` is long enough to have a slope.
+spec fn Reading.rises_to(self, end: Reading) -> Bool {
+  end.force - @force >= 20 and end.deflection > @deflection
+}
+
+// Compares a figure with the slope from this reading to `end`. It's 0 if the figure is that slope
+// to the nearest 0.1 N/mm, below 0 if the figure is lower, and above 0 if it's higher.
+spec fn Reading.compare_slope(self, end: Reading, figure: NewtonsPerMm) -> Int {
+  travel = (end.deflection - @deflection).units
+  excess = figure.units * travel - (end.force - @force).units * 10_000
+  if 2 * excess < -travel { -1 } else if 2 * excess > travel { 1 } else { 0 }
+}
+
 pub type Gauge {
   // Any reading can start a stretch. These are the ones that the force has stayed above since, but
   // not yet by `least_rise`. So their forces go up, and there are at most 20,000 of them.
   starts: Deque<Reading>,
 
   pub readonly steepest: NewtonsPerMm? = none,
+  curve: ProofOnly<List<Point>>,
 }
+  claim @curve.size > 0 and @starts.size > 0
+  claim @starts[@starts.size - 1] == @curve[@curve.size - 1].reading
+  claim is_rising(@starts.items())
+
+  // It keeps the start of every stretch that's still going, and no others.
+  claim every start in 0..@curve.size {
+    if is_open(@curve, start) { @starts.items().has(@curve[start].reading) }
+  }
+  claim every kept in @starts.items() {
+    any start in 0..@curve.size { is_open(@curve, start) and @curve[start].reading == kept }
+  }
 
 pub fn Gauge.new(force: Force, deflection: Deflection) -> Gauge {
-  Gauge { starts: Deque.of([Reading { force, deflection }]) }
+  claim result.steepest is none
+  claim result.curve == [Point { reading: Reading { force, deflection }, is_unloading: false }]
+
+  reading = Reading { force, deflection }
+  Gauge { starts: Deque.of([reading]), curve: proof_only([Point { reading, is_unloading: false }]) }
 }
 
 pub fn Gauge.observe(edit self, force: Force, deflection: Deflection, is_unloading: Bool) {
+  spec end = Reading { force, deflection }
+  spec before = old @curve
+  claim @curve == before + [Point { reading: end, is_unloading }]
+
+  // The figure never drops, and it's as steep as every stretch that ends here, wherever it began.
+  claim if old @steepest is some(earlier) { @steepest is some(figure) and figure >= earlier }
+  claim every start in 0..before.size {
+    if is_open(before, start) and before[start].reading.rises_to(end) {
+      @steepest is some(figure) and before[start].reading.compare_slope(end, figure) >= 0
+    }
+  }
+
+  // A new figure is the slope of one of them.
+  claim @steepest == old @steepest or any start in 0..before.size {
+    is_open(before, start)
+      and before[start].reading.rises_to(end)
+      and @steepest is some(figure)
+      and before[start].reading.compare_slope(end, figure) == 0
+  }
+
+  reading = Reading { force, deflection }
+  proof what_stays_open(before, Point { reading, is_unloading })
+
   // No stretch goes on across force that was taken off. One does outlast what the carton loses by
   // itself, or else creep would break up every slow rise.
   if is_unloading and @starts.last() is some(last) and force < last.force { @starts.clear() }
-  while @starts.last() is some(last) and force <= last.force { @starts.pop_back() }
-
-  while @starts.first() is some(start) and force - start.force >= least_rise {
-    @measure(force - start.force, deflection - start.deflection)
-    @starts.pop_front()
-  }
-
-  @starts.push_back(Reading { force, deflection })
+  drop_undercut(edit @starts, force)
+  measure_finished(edit @starts, edit @steepest, reading)
+  @starts.push_back(reading)
+  @curve = proof_only(@curve + [Point { reading, is_unloading }])
 }
 
-fn Gauge.measure(edit self, rise: Force, travel: Mm) {
-  if travel <= 0 { return }
+proof fn what_stays_open(curve: [Point], next: Point) {
+  require curve.size > 0
 
-  slope = NewtonsPerMm.from_ratio(rise.units * 1000, travel.units, :half_even)
+  spec is_cut = next.is_unloading and next.reading.force < curve[curve.size - 1].reading.force
+  claim is_open(curve + [next], curve.size)
+  claim every start in 0..curve.size {
+    spec rise = next.reading.force - curve[start].reading.force
+    is_open(curve + [next], start) == (is_open(curve, start) and not is_cut and 0 < rise < 20)
+      and if is_open(curve, start) and rise >= 20 { not is_cut }
+  }
+}
+
+// Drops the starts that the force has come back down to.
+fn drop_undercut(edit starts: Deque<Reading>, force: Force) {
+  proved require is_rising(starts.items())
+
+  spec all = old starts.items()
+  claim is_rising(starts.items())
+  claim every kept in starts.items() { all.has(kept) and kept.force < force }
+  claim every start in all {
+    if start.force < force { starts.items().has(start) }
+  }
+
+  while starts.last() is some(last) and force <= last.force {
+    invariant starts.size <= all.size and starts.items() == all[..starts.size]
+    invariant every i in starts.size..all.size { force <= all[i].force }
+
+    starts.pop_back()
+  }
+}
+
+// Measures the stretches that have risen far enough by `end`, and drops their starts.
+fn measure_finished(edit starts: Deque<Reading>, edit steepest: NewtonsPerMm?, end: Reading) {
+  proved require is_rising(starts.items())
+
+  spec all = old starts.items()
+  claim is_rising(starts.items())
+  claim every kept in starts.items() { all.has(kept) and end.force - kept.force < 20 }
+  claim every start in all {
+    if end.force - start.force < 20 { starts.items().has(start) }
+  }
+
+  claim is_steepest(steepest, old steepest, all, end)
+
+  while starts.first() is some(start) and end.force - start.force >= least_rise {
+    invariant starts.size <= all.size and starts.items() == all[all.size - starts.size..]
+    invariant every i in 0..all.size - starts.size { end.force - all[i].force >= 20 }
+    invariant is_steepest(steepest, old steepest, all[..all.size - starts.size], end)
+
+    if start.slope_to(end) is some(slope) { steepest = max(steepest else slope, slope) }
+    starts.pop_front()
+  }
+}
+
+spec fn is_rising(readings: [Reading]) -> Bool {
+  every i in 0..readings.size {
+    every j in i + 1..readings.size { readings[i].force < readings[j].force }
+  }
+}
+
+// Whether `figure` is the steepest of `earlier` and the stretches from these starts to `end`.
+spec fn is_steepest(
+  figure: NewtonsPerMm?,
+  earlier: NewtonsPerMm?,
+  starts: [Reading],
+  end: Reading,
+) -> Bool {
+  slope = figure else return earlier is none and every start in starts { not start.rises_to(end) }
+  slope >= (earlier else slope)
+    and every start in starts {
+      if start.rises_to(end) { start.compare_slope(end, slope) >= 0 }
+    }
+    and (figure == earlier
+      or any start in starts { start.rises_to(end) and start.compare_slope(end, slope) == 0 })
+}
+
+fn Reading.slope_to(self, end: Reading) -> NewtonsPerMm? {
+  claim never panics
+  claim (result is not none) == (end.deflection > @deflection)
+  claim if result is some(slope) { @compare_slope(end, slope) == 0 }
+
+  travel = end.deflection - @deflection
+  if travel <= 0 { return none }
+
+  NewtonsPerMm.from_ratio((end.force - @force).units * 1000, travel.units, :half_even)
     else panic("the largest force over a nanometre fits")
-  @steepest = max(@steepest else slope, slope)
 }
 
 test "the steepest stretch counts, once the force has risen enough to measure one" {
@@ -52,4 +193,12 @@ test "the steepest stretch counts, once the force has risen enough to measure on
   gauge.observe(540, 3, is_unloading: false)
   gauge.observe(640, 4, is_unloading: false)
   expect gauge.steepest == 500
+}
+
+test "a stretch needs a rise of exactly 20 N, and some travel" {
+  (force, deflection, figure): (Force, Deflection, NewtonsPerMm?) =
+    each((119.999, 2, none), (120, 2, 20), (120, 1, none), (120, 4, 6.7))
+  var gauge = Gauge(100, 1)
+  gauge.observe(force, deflection, is_unloading: false)
+  expect gauge.steepest == figure
 }

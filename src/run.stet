@@ -80,6 +80,7 @@ pub fn Run.new(take plan: Plan, frame: Frame) -> Run {
   claim result.peak_deflection == frame.deflection() and result.is_following(frame)
   claim result.dips.dip() == 0 and result.dips.first_buckle is none
   claim result.servo.setpoint == frame.force
+  claim identical(result.gauge, Gauge(frame.force, frame.deflection()))
 
   first_leg = plan.steps[0].leg(0) else panic("every step has a leg")
   var dips = Dips(plan.settings.threshold)
@@ -134,6 +135,8 @@ pub fn Run.tick(edit self, edit frame: Frame) {
   // The dips and the gauge each see the tick once, with its readings and what the press was doing.
   claim Servo.next_travel.calls.size == 1
   claim Dips.observe.calls.size == 1 and Gauge.observe.calls.size == 1
+  claim before Dips.observe(dips) { identical(dips, old @dips) }
+  claim before Gauge.observe(gauge) { identical(gauge, old @gauge) }
   claim every Servo.next_travel(servo) returned _ {
     every Dips.observe(dips, force, is_pushing, is_on_load) returned _ {
       identical(dips, @dips)

@@ -102,7 +102,7 @@ fn Knot.force_toward(self, to: Knot, deflection: Position) -> Force {
 }
 
 pub type Carton {
-  design: Design,
+  pub readonly design: Design,
   knots: [Knot; 5],
 
   // How much shorter the carton is than when it was new.
@@ -114,9 +114,14 @@ pub type Carton {
   claim is_gradual(@knots)
 
   // A dent never comes out.
-  claim every method { @dent >= old @dent }
+  claim every method { @dent >= old @dent and @design == old @design }
 
 type Picometres = Int where 0 <= it < 1000
+
+// The force that the walls would give if they never dented any further, in millionths of a newton.
+pub spec fn Carton.elastic_force(self, deflection: Mm) -> Int {
+  (deflection - @dent).units * @design.stiffness
+}
 
 pub fn Carton.new(design: Design) -> Carton { Carton { design, knots: design.knots() } }
 
@@ -135,6 +140,9 @@ fn Carton.strength_at(self, deflection: Position) -> Force {
 pub fn Carton.force_at(self, deflection: Position) -> Force {
   // A dent is real: the carton doesn't touch a plate that's above it.
   claim if deflection <= @dent { result == 0 }
+
+  // It never pushes back harder than a spring of its stiffness would.
+  claim if result > 0 { result.units * 1000 <= @elastic_force(deflection) }
 
   if deflection <= @dent { return 0 }
   min(spring_force(deflection - @dent, @design.stiffness), @strength_at(deflection))
@@ -169,6 +177,10 @@ proof fn Knot.line_is_gradual(self, to: Knot, deflection: Position) {
 
 // Spends one tick under a plate at this deflection.
 pub fn Carton.bear(edit self, deflection: Position) {
+  // It dents until that spring gives no more than it did, apart from a nanometre and 0.001 N.
+  claim @elastic_force(deflection)
+    <= (old self).force_at(deflection).units * 1000 + @design.stiffness + 1000
+
   if deflection <= @dent { return }
   force = @force_at(deflection)
 

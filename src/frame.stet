@@ -34,6 +34,15 @@ pub type Frame {
     if old @is_overloaded { @position <= old @position }
   }
 
+  // The carton has dented under the present reading.
+  claim @has_borne(@force, @deflection())
+
+// Whether the carton has dented enough to account for this reading, apart from 3 nm and 0.001 N.
+// That's true of each reading as it's taken, and stays true, since a dent never comes out.
+pub spec fn Frame.has_borne(self, force: Force, deflection: Mm) -> Bool {
+  @carton.elastic_force(deflection) <= force.units * 1000 + 3 * @carton.design.stiffness + 1000
+}
+
 pub fn Frame.new(design: Design) -> Frame { Frame { carton: Carton(design) } }
 
 // Spends one tick moving as much of `travel` as the press can. Down is positive.
@@ -52,6 +61,13 @@ pub fn Frame.drive(edit self, travel: Mm) {
   claim any plate: Position {
     0 <= @deflection() - plate <= 0.000002 and (old @carton).force_at(plate) == @force
   }
+
+  // That force is no more than a spring of the carton's stiffness would give.
+  claim if @force > 0 {
+    @force.units * 1000 <= (old @carton).elastic_force(@deflection())
+  }
+
+  claim @carton.design == old @carton.design and @carton.dent >= old @carton.dent
 
   most_down: Mm = if @is_overloaded { 0 } else { max_travel }
   @position = (@position + travel.clamp(-max_travel, most_down)).clamp(0, stroke)

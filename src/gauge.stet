@@ -1,5 +1,7 @@
 // Measures a carton's stiffness as the steepest stretch of its loading curve, which leaves out the
 // slack before it and the buckling after it.
+part proofs/gauge
+
 import ./units { Deflection, Force, Mm, Newtons }
 
 pub type NewtonsPerMm = Decimal(1)
@@ -7,10 +9,10 @@ pub type NewtonsPerMm = Decimal(1)
 // A stretch spans at least this much force, so that rounding doesn't show in its slope.
 const least_rise: Newtons = 20
 
-data Reading { force: Force, deflection: Deflection }
+pub data Reading { force: Force, deflection: Deflection }
 
 // One tick of the curve.
-spec data Point { reading: Reading, is_unloading: Bool }
+pub spec data Point { reading: Reading, is_unloading: Bool }
 
 // Whether a stretch that began at `start` is still going: the force has stayed above it ever since,
 // but by less than 20 N, and the press has taken none off.
@@ -41,7 +43,7 @@ pub type Gauge {
   starts: Deque<Reading>,
 
   pub readonly steepest: NewtonsPerMm? = none,
-  curve: ProofOnly<List<Point>>,
+  pub readonly curve: ProofOnly<List<Point>>,
 }
   claim @curve.size > 0 and @starts.size > 0
   claim @starts[@starts.size - 1] == @curve[@curve.size - 1].reading
@@ -54,6 +56,16 @@ pub type Gauge {
   claim every kept in @starts.items() {
     any start in 0..@curve.size { is_open(@curve, start) and @curve[start].reading == kept }
   }
+
+// Whether the figure is no more than 0.1% above this stiffness.
+pub spec fn Gauge.is_within(self, stiffness: Int) -> Bool {
+  if @steepest is some(figure) { figure.units * 100 <= stiffness * 1001 }
+}
+
+// Whether the force rose no more than a spring's would, apart from 3 nm and 0.001 N.
+pub spec fn Reading.is_spring_to(self, end: Reading, stiffness: Int) -> Bool {
+  (end.force - @force).units * 1000 <= ((end.deflection - @deflection).units + 3) * stiffness + 1000
+}
 
 pub fn Gauge.new(force: Force, deflection: Deflection) -> Gauge {
   claim result.steepest is none
@@ -84,6 +96,26 @@ pub fn Gauge.observe(edit self, force: Force, deflection: Deflection, is_unloadi
       and before[start].reading.compare_slope(end, figure) == 0
   }
 
+  // So a curve that's no steeper than a spring gives a figure that isn't either.
+  claim every stiffness in 10..=5000 {
+    if (old self).is_within(stiffness)
+        and every point in before { force == 0 or point.reading.is_spring_to(end, stiffness) } {
+      @is_within(stiffness)
+    }
+  } by {
+    if @steepest is some(figure) {
+      prove every point in before {
+        if point.reading.rises_to(end)
+            and point.reading.is_spring_to(end, stiffness)
+            and point.reading.compare_slope(end, figure) == 0 {
+          @is_within(stiffness)
+        }
+      } by {
+        rounding_is_small(point.reading, end, figure, stiffness)
+      }
+    }
+  }
+
   reading = Reading { force, deflection }
   proof what_stays_open(before, Point { reading, is_unloading })
 
@@ -94,18 +126,6 @@ pub fn Gauge.observe(edit self, force: Force, deflection: Deflection, is_unloadi
   measure_finished(edit @starts, edit @steepest, reading)
   @starts.push_back(reading)
   @curve = proof_only(@curve + [Point { reading, is_unloading }])
-}
-
-proof fn what_stays_open(curve: [Point], next: Point) {
-  require curve.size > 0
-
-  spec is_cut = next.is_unloading and next.reading.force < curve[curve.size - 1].reading.force
-  claim is_open(curve + [next], curve.size)
-  claim every start in 0..curve.size {
-    spec rise = next.reading.force - curve[start].reading.force
-    is_open(curve + [next], start) == (is_open(curve, start) and not is_cut and 0 < rise < 20)
-      and if is_open(curve, start) and rise >= 20 { not is_cut }
-  }
 }
 
 // Drops the starts that the force has come back down to.

@@ -1,7 +1,7 @@
 // One test: it follows a plan's steps a tick at a time, and decides when it's over.
 import ./dips { Dips, Threshold }
 import ./frame { Frame }
-import ./gauge { Gauge }
+import ./gauge { Gauge, Reading }
 import ./servo { Leg, Period, Servo }
 import ./units { Mm, Seconds, after_tick, stroke }
 
@@ -48,9 +48,15 @@ pub type Run {
   claim if @ending is none { not @dips.has_collapsed() }
   claim if @ending == :collapse { @dips.has_collapsed() }
 
-// The test has kept up with the press: nothing else has moved it since the test last read it.
+// The test has kept up with the press: nothing else has moved it, and all that the test has read
+// came from the carton that's in it.
 pub spec fn Run.is_following(self, frame: Frame) -> Bool {
-  @dips.force == frame.force and @servo.is_on_course(frame.position)
+  @dips.force == frame.force
+    and @servo.is_on_course(frame.position)
+    and @gauge.is_within(frame.carton.design.stiffness)
+    and every point in @gauge.curve {
+      frame.has_borne(point.reading.force, point.reading.deflection)
+    }
 }
 
 // Whether a tick that took the press from `before` to `after` counts as pushing. `servo` has the
@@ -102,6 +108,11 @@ pub fn Run.tick(edit self, edit frame: Frame) {
   // The peak's deflection is the carton's, in the first tick that read that force.
   claim @peak_deflection
     == if frame.force > old @dips.peak { frame.deflection() } else { old @peak_deflection }
+
+  // The stiffness is never over 0.1% steeper than the carton's own.
+  claim if @gauge.steepest is some(figure) {
+    figure.units * 100 <= frame.carton.design.stiffness * 1001
+  }
 
   // An overload ends the test in the tick that it happens.
   claim if frame.is_overloaded and not old frame.is_overloaded { @ending == :overload }
@@ -166,7 +177,16 @@ pub fn Run.tick(edit self, edit frame: Frame) {
   frame.drive(travel)
   @time = after_tick(@time)
 
+  spec reading = Reading { force: frame.force, deflection: frame.deflection() }
+  prove every point in @gauge.curve {
+    frame.has_borne(point.reading.force, point.reading.deflection)
+      and (frame.force == 0 or point.reading.is_spring_to(reading, frame.carton.design.stiffness))
+  } by {
+    stays_borne(old frame, frame, point.reading)
+  }
+
   @gauge.observe(frame.force, frame.deflection(), @servo.is_unloading(travel))
+  prove @gauge.is_within(frame.carton.design.stiffness)
   if frame.force > @dips.peak { @peak_deflection = frame.deflection() }
   is_pushing = not was_overloaded and @servo.is_pushing(travel, frame.force)
   @dips.observe(frame.force, is_pushing, @servo.is_on_load(frame.force))
@@ -181,6 +201,18 @@ pub fn Run.tick(edit self, edit frame: Frame) {
   } else if @servo.is_done(frame.position, frame.force) {
     @begin_next_leg(frame)
   }
+}
+
+// A dent only deepens, so the force can't have risen more than a spring's from an earlier reading.
+proof fn stays_borne(before: Frame, after: Frame, earlier: Reading) {
+  require before.has_borne(earlier.force, earlier.deflection)
+  require after.carton.design == before.carton.design and after.carton.dent >= before.carton.dent
+  require after.force == 0
+    or after.force.units * 1000 <= before.carton.elastic_force(after.deflection())
+
+  spec now = Reading { force: after.force, deflection: after.deflection() }
+  claim after.has_borne(earlier.force, earlier.deflection)
+  claim after.force == 0 or earlier.is_spring_to(now, after.carton.design.stiffness)
 }
 
 fn Run.begin_next_leg(edit self, frame: Frame) {

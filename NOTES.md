@@ -1,6 +1,7 @@
 # Notes
 
 ## Open questions
+- **Should strength that creep takes while the press stands still count toward a collapse?** Rule 4 suggests so, but the curve can't tell it from relaxing, which rule 3 says mustn't count. It isn't counted. So a single-wall box that's crushed just past its 3000 N peak, held in position for an hour and crushed again ends at about 1870 N, and not 2400 N. With `threshold=70` that test never ends in a collapse.
 - **Which peak does a dip fall from, if the test bore more earlier on?** It's taken as the force at which that dip began. So a box that's loaded to 4100 N, eased to 4000 N and held there reports a buckle of 4000 N once it bears that again.
 - **Has a carton recovered if I lower its load in the middle of a dip, and it bears the lower load?** No. Once it has lost over 1 N, later falls belong to the same dip, and the force has to get back to within 1 N of where that began.
 

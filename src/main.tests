@@ -81,6 +81,27 @@ test "a crush reports the carton's stiffness, buckle and peak strength" {
   })
 }
 
+test "the session in README.md gives the replies that it shows" {
+  with_server(speed: 1000, scenario: () => {
+    expect outcome_of("threshold=20 ramp position 50 at 12.7")
+      == "ok test=1 ending=collapse step=1 time=67.06 peak=2999.809 peak_deflection=11.551236"
+        + " stiffness=500.0 buckle=1799.299 buckle_dip=143.282"
+    expect send("a", "retract") == "ok"
+    expect send("a", "wait 30").ends_with(" samples=671")
+    expect send("a", "carton damp peak=1600") == "ok"
+    plan = "cycle force 800 100 at 200 times 5; ramp force 1300 at 50; hold force for 3600"
+    expect outcome_of("interval=1 {plan}")
+      == "ok test=2 ending=collapse step=3 time=617.55 peak=1299.757 peak_deflection=8.002617"
+        + " stiffness=300.0 buckle=997.885 buckle_dip=47.598"
+  })
+}
+
+test "the threshold that's sent decides whether a dip of 8% is a collapse" {
+  (threshold, peak) = each(("7.8", 1800.0), ("8.1", 3000.0))
+  outcome = outcome_on("single-wall", ["threshold={threshold} ramp position 50 at 12.7"])
+  expect outcome.contains(" ending=collapse ") and has_force(outcome, "peak", peak)
+}
+
 test "the status, a sample and the result all give the deflection without the flex" {
   with_server(() => {
     expect send("a", "carton single-wall creep=0") == "ok"
@@ -195,6 +216,21 @@ test "any client can stop a test" {
     stopped_at = field(send("a", "status"), "position")
     wait(1s)
     expect stopped_at > 0.0 and field(send("a", "status"), "position") == stopped_at
+  })
+}
+
+test "a client can back the press off in the middle of a test that another is waiting for" {
+  with_server(() => {
+    _ = send("a", "run ramp force 1000 at 5000; hold force for 1000")
+    (status, retracted) = tasks.all(
+      () => send("a", "wait 30"),
+      () => {
+        wait(1s)
+        send("b", "retract")
+      },
+    )
+    expect retracted == "ok" and status.starts_with("ok state=idle position=0.000000 ")
+    expect send("a", "result").starts_with("ok test=1 ending=stopped step=2 ")
   })
 }
 

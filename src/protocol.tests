@@ -29,6 +29,9 @@ test "a number that's out of range is refused" {
     "run interval=0 hold force for 1",
     "limit 0",
     "carton damp stiffness=5001",
+    "carton damp slack=20.000001",
+    "carton damp dip=75.1",
+    "carton damp creep=1.001",
     "carton damp peak=20000.001",
     "wait 601",
     "samples -1 1",

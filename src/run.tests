@@ -114,6 +114,11 @@ test "a collapse is found when it's spread over many small pushes" {
   expect run.ending == :collapse and 2350 < run.dips.force <= 2400
 }
 
+test "strength that creep takes while the press stands still isn't counted" {
+  run = run_with(damp, [:once(:ramp_position(12, 60)), :once(:hold(:position, 120)), crush])
+  expect run.ending == :collapse and run.dips.dip() >= 599 and run.dips.force < 2300
+}
+
 test "a force that can't be reached ends the test at the bottom of the stroke" {
   run = run_with(steady, [:once(:ramp_force(5000, 1000))], threshold: 100)
   expect run.ending == :end_of_stroke
@@ -164,6 +169,23 @@ test "the force's lag behind creep doesn't add up to a collapse or a buckle" {
   run = run_with(Design { ..damp, dip: 0 }, steps, threshold: 1)
   expect run.ending == :collapse and run.step == steps.size - 1
   expect run.dips.first_buckle is none
+}
+
+// How many newtons each force step is from the one before, and what the press holds afterward.
+data Stair { rise: SmallRise, hold: servo.Mode }
+type SmallRise = Int where -3 <= it <= 1
+
+test "no force steps make a sound carton collapse or buckle" (moves: [Stair; 10]) {
+  // It's so weak that the lag of four holds would be 1% of its load.
+  var frame = Frame(Design { ..creeper, stiffness: 1000, buckle: 100, dip: 0, peak: 100 })
+  var load = 80, steps: List<Step> = [:once(:ramp_force(80, 5000))]
+  for Stair { rise, hold } in moves {
+    load = min(load + rise, 80)
+    steps += [:once(:ramp_force(units.Newtons(load), 5000)), :once(:hold(hold, 0.15))]
+  }
+
+  run = run_on(edit frame, steps + [:once(:ramp_force(85, 5000))], threshold: 1)
+  expect run.ending == :completed and run.dips.first_buckle is none
 }
 
 test "dips that a creeping carton recovers from don't add up to a collapse" {

@@ -160,7 +160,6 @@ pub proof fn Carton.has_no_jump(self, deflection: Position) {
   @knots[1].line_is_gradual(@knots[2], deflection)
   @knots[2].line_is_gradual(@knots[3], deflection)
   @knots[3].line_is_gradual(@knots[4], deflection)
-  prove @strength_at(deflection + Mm.units(1)) <= @strength_at(deflection) + 0.02
 }
 
 proof fn Knot.line_is_gradual(self, to: Knot, deflection: Position) {

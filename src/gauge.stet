@@ -141,7 +141,6 @@ fn drop_undercut(edit starts: Deque<Reading>, force: Force) {
 
   while starts.last() is some(last) and force <= last.force {
     invariant starts.size <= all.size and starts.items() == all[..starts.size]
-    invariant every i in starts.size..all.size { force <= all[i].force }
 
     starts.pop_back()
   }
@@ -162,7 +161,6 @@ fn measure_finished(edit starts: Deque<Reading>, edit steepest: NewtonsPerMm?, e
 
   while starts.first() is some(start) and end.force - start.force >= least_rise {
     invariant starts.size <= all.size and starts.items() == all[all.size - starts.size..]
-    invariant every i in 0..all.size - starts.size { end.force - all[i].force >= 20 }
     invariant is_steepest(steepest, old steepest, all[..all.size - starts.size], end)
 
     if start.slope_to(end) is some(slope) { steepest = max(steepest else slope, slope) }

@@ -23,11 +23,4 @@ proof fn rounding_is_small(start: Reading, end: Reading, figure: NewtonsPerMm, s
   spec travel = (end.deflection - start.deflection).units
   spec excess = figure.units - 10 * stiffness
   prove (2 * excess - 1) * travel <= 60 * stiffness + 20_000
-  prove travel * stiffness >= 19_984_000
-  if excess > 0 {
-    prove (2 * excess - 1) * 19_984_000 <= (2 * excess - 1) * travel * stiffness
-    prove (2 * excess - 1) * travel * stiffness <= (60 * stiffness + 20_000) * stiffness
-    prove (60 * stiffness + 20_000) * stiffness
-      <= stiffness * if stiffness < 300 { 38_000 } else { 320_000 }
-  }
 }

@@ -135,9 +135,10 @@ pub fn Dips.observe(edit self, force: Force, is_pushing: Bool, is_on_load: Bool 
   // A push that ends on its load, within 1 N of its top, leaves no loss behind. Any other leaves
   // all of it, so a collapse can't hide in many small pushes.
   claim @is_on_load == is_on_load
-  claim if not is_pushing and force <= old @force {
+  claim if not is_pushing {
     spec was_only_lag = old @is_on_load and old @crest - old @force <= 1
-    @dip() == if was_only_lag { old @earlier_loss } else { old @dip() }
+    spec left = if was_only_lag { old @earlier_loss } else { old @dip() }
+    @dip() == if force <= old @force { left } else { min(left, max(old @lost_from - force, 0)) }
   }
 
   // Easing off or holding still never makes a sound carton count as collapsed.

@@ -76,7 +76,11 @@ pub fn Servo.followed_by(self, leg: Leg, position: Position, force: Force) -> Se
   Servo(leg, position, if @is_on_load(force) { @setpoint } else { force })
 }
 
-pub fn Servo.controls_force(self) -> Bool { @leg is :ramp_force(_, _) | :hold(:force, _) }
+pub fn Servo.controls_force(self) -> Bool {
+  claim result == (@leg is not :ramp_position(_, _) and @leg is not :hold(:position, _))
+
+  @leg is :ramp_force(_, _) | :hold(:force, _)
+}
 
 // Whether the carton bears the force that the loop is aiming for.
 pub fn Servo.is_on_load(self, force: Force) -> Bool {

@@ -84,16 +84,46 @@ Each is a line of `number test step time position deflection force`. Numbers sta
 
 ## What's proved
 
+The proofs cover the press, from a parsed command to the figures that it keeps. The numbers are those of the rules in NOTES.md.
+
+**Overload and backing off (1, 2)**
 - Once it reads a force over the limit, the press goes no further down until it's reset. A test that overloads the press ends in that same tick.
 - The press never refuses to retract, and then rises at full speed until it's at the top or is stopped. An overload never holds back an upward move.
-- A test only ends in a collapse if its last force is below its peak by at least the chosen threshold.
-- A dip only grows by force that's lost while the press pushes, and no test goes on once a dip reaches the threshold. Telling pushing from easing off is only tested.
-- A test has a buckle to report once a dip of over 1 N and at least 1% has come back to within 1 N of the test's peak. If the dip is all in one push, with no more than 1 N still lost from earlier ones, the top of that push is enough.
-- A buckle is only reported as the force rises back to within 1 N of it, or beyond. It's as deep as a dip was, and never changes afterward.
+- An idle press that isn't overloaded takes any plan.
+
+**Collapse (3, 4)**
+- A test only ends in a collapse if its last force is below its peak by at least the chosen threshold, and its dip is that deep too.
+- A dip only grows by force that's lost while the press pushes. The ticks that count as pushing or as unloading are just those that NOTES.md lists.
+- No dip grows as the crosshead rises, in a position hold, or while the force keeps up with a ramp that eases it off.
+- All the force that's lost in a push counts, and is carried over to the next, apart from up to 1 N if the push ends on its load. Of a dip that was over 1 N, at most 1 N is left once the force is back where it began.
+- A test ends in the tick that its dip reaches the threshold. The crosshead then stays where it is until the next test or retraction, and the result doesn't change.
+
+A dip is what the load cell shows in a push. Strength that a carton loses while the press stands still isn't part of one (see NOTES.md).
+
+**Samples (5)**
+- A test takes one sample at each interval and one when it ends by itself, with that tick's readings. Nothing else adds one.
 - The buffer gives back the samples that were put in it, in order. It skips only those that no longer fit, and counts them exactly.
-- A carton's dent never shrinks.
-- No arithmetic or index in this program's own code can fail, apart from counters and a test's clock, which would need thousands of years, and one division in the stiffness gauge. Those are checked at run time.
+
+**Deflection and dents (6, 7)**
+- The deflection is the position less 1 mm for each 10,000 N, and the carton really gives the force that's read within 2 nm of it. Each sample has that figure, and `peak_deflection` has it from the first tick that read the peak.
+- A carton's dent never shrinks, and the carton doesn't touch a plate that's above it.
+
+**Stiffness (8)**
+- `stiffness` is the slope of the test's steepest stretch, to the nearest 0.1 N/mm, and is `none` only if there's no stretch. A stretch runs from any reading to the first that's 20 N higher, if the deflection has grown, and the force neither came back to its start nor was taken off in between.
+- It's never over 0.1% steeper than the carton. That it isn't too soft either is only tested, and creep can make a very slow rise read soft.
+
+**Buckles (9)**
+- A test has a buckle to report once a dip of over 1 N and at least 1% has come back to within 1 N of the force that it fell from.
+- That force is where the carton went into the dip that it has been in ever since. It's a reading of the test's own curve, plus at most 1 N that was still lost from before.
+- A buckle is only reported as the force rises back to within 1 N of it, or beyond. It's as deep as a dip was, and never changes afterward.
+
+**Crashes**
+- No arithmetic or index in this program's own code can fail, apart from counters and a test's clock, which would need thousands of years. Those are checked at run time, as is that each step of a plan has something to do.
 
 ## What's only tested
 
-That the flex is subtracted correctly, the cartons' curves and creep, the control loop's rates and smooth changes of mode, the stiffness, which force a buckle is said to have fallen from, when samples are taken, keeping time, and all of the protocol, including that each command reaches the right rule and that replies show the right numbers.
+- The shapes of the cartons' curves, and their creep.
+- The control loop's rates and smooth changes of mode, and that a test follows its steps in order and knows when each is done. So is backing off by running a test on an overloaded press.
+- That the force's lag behind creep stays within the 1 N that's allowed for it.
+- Which force a buckle of 1 N or less is said to have fallen from.
+- Keeping time, and all of the protocol, including that each command reaches the right rule and that replies show the right numbers.

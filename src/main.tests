@@ -158,6 +158,19 @@ test "a collapse under a steady load isn't a buckle" {
   expect outcome.contains(" ending=collapse step=2 time=761.53 ") and outcome.ends_with(no_buckle)
 }
 
+test "a carton that gives way under a lighter load has lost its strength since the peak" {
+  (threshold, left) = each((50, 700.0), (10, 1150.0))
+  plan = "ramp force 1400 at 100; ramp force 1150 at 100; hold force for 3600"
+  with_server(speed: 1000, scenario: () => {
+    expect send("a", "carton damp") == "ok"
+    outcome = outcome_of("threshold={threshold} interval=3600 {plan}")
+    expect outcome.contains(" ending=collapse step=3 ") and has_force(outcome, "peak", 1399.5)
+
+    force = send("a", "samples 0 1").words().last()?.to_float() else panic("there's no sample")
+    expect left - 16.0 < force <= left
+  })
+}
+
 test "a crushed carton stays crushed until it's replaced" {
   with_server(() => {
     _ = outcome_of("ramp position 50 at 600")

@@ -114,9 +114,11 @@ test "a collapse is found when it's spread over many small pushes" {
   expect run.ending == :collapse and 2350 < run.dips.force <= 2400
 }
 
-test "strength that creep takes while the press stands still isn't counted" {
-  run = run_with(damp, [:once(:ramp_position(12, 60)), :once(:hold(:position, 120)), crush])
-  expect run.ending == :collapse and run.dips.dip() >= 599 and run.dips.force < 2300
+test "strength that creep took while the press stood still counts once the carton gives way" {
+  (threshold, left): (Threshold, units.Force) = each((20, 2400), (78, 660))
+  steps: List<Step> = [:once(:ramp_position(12, 60)), :once(:hold(:position, 120)), crush]
+  run = run_with(damp, steps, threshold)
+  expect run.ending == :collapse and left - 5 < run.dips.force <= left
 }
 
 test "a force that can't be reached ends the test at the bottom of the stroke" {

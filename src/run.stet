@@ -138,6 +138,15 @@ pub fn Run.tick(edit self, edit frame: Frame) {
     may_be_easing or @dips.dip() == old @dips.dip() + (old frame.force - frame.force)
   }
 
+  // No test goes on crushing a carton that has lost the threshold, however and whenever it lost it.
+  // It's being crushed if the crosshead comes down at 1.8 mm/min or more, and it bears no more.
+  claim if frame.position - old frame.position >= 0.0003 and 0 < frame.force <= old frame.force {
+    spec lost = @dips.peak - frame.force
+    if lost.units * 1000 >= @plan.settings.threshold.units * @dips.peak.units {
+      @ending == :collapse or (@ending == :overload and frame.is_overloaded)
+    }
+  }
+
   // A collapse ends the test in its own tick. It's called one, unless the press is overloaded.
   claim if @dips.has_collapsed() {
     @ending == :collapse or (@ending == :overload and frame.is_overloaded)

@@ -297,6 +297,40 @@ test "a carton that buckles and bears its load again is reported, whatever it bo
     and (buckle.force - buckle.depth - lowest).abs() <= 1
 }
 
+// A share of the carton's peak, and a hold that lets it creep from there.
+data Rest { load: Tenths, hold: servo.Mode, seconds: ShortWait }
+type ShortWait = Int where 1 <= it <= 20
+type Loss = Int where 1 <= it <= 75
+
+test "a carton collapses once it has lost the threshold, wherever it crept in between" (
+  rests: [Rest; 3],
+  percent: Loss,
+) {
+  design = Design { ..creeper, dip: 0 }
+  var steps: List<Step> = [:once(:ramp_force(1090, 5000))]
+  for Rest { load, hold, seconds } in rests {
+    steps += [
+      :once(:ramp_force(units.Newtons(590 + load * 50), 5000)),
+      :once(:hold(hold, Seconds(seconds))),
+    ]
+  }
+
+  // A new carton shows what this one could bear at each deflection, which the press can't see.
+  unused = carton.Carton(design)
+  settings = Settings { threshold: units.Percent(percent) }
+  var frame = Frame(design), late_ticks = 0, has_lost_threshold = false
+  var run = Run(Plan { steps: steps + [:once(:ramp_position(2, 12.7))], settings }, frame)
+  while run.ending is none {
+    run.tick(edit frame)
+    strength = unused.force_at(frame.deflection())
+    has_lost_threshold = strength * 100 <= run.dips.peak * (100 - percent)
+    if has_lost_threshold and frame.force >= strength { late_ticks += 1 }
+  }
+
+  // Under force control, the crosshead takes a few ticks to speed up after a carton that gives way.
+  expect run.ending == :collapse and has_lost_threshold and late_ticks <= 10
+}
+
 test "a buckle is reported after the load was eased down in stairs" {
   // It takes some 20 s to creep as far as its buckle, which is after the last stair.
   design = Design { ..creeper, stiffness: 200 }

@@ -1,7 +1,7 @@
 # Notes
 
 ## Open questions
-- **Should strength that creep takes while the press stands still count toward a collapse?** Rule 4 suggests so, but the curve can't tell it from relaxing, which rule 3 says mustn't count. It isn't counted. So a single-wall box that's crushed just past its 3000 N peak, held in position for an hour and crushed again ends at about 1870 N, and not 2400 N. With `threshold=70` that test never ends in a collapse.
+- **Should a crush that's slower than 1.8 mm/min count strength that creep took earlier?** It doesn't, since at that speed a falling force may only be relaxing. So a single-wall box that's crushed just past its 3000 N peak, held in position for an hour and crushed again at 1 mm/min ends at about 1840 N, and not 2400 N. With `threshold=70` that test never ends in a collapse.
 - **Which peak does a dip fall from, if the test bore more earlier on?** It's taken as the force at which that dip began. So a box that's loaded to 4100 N, eased to 4000 N and held there reports a buckle of 4000 N once it bears that again.
 - **Has a carton recovered if I lower its load in the middle of a dip, and it bears the lower load?** No. Once it has lost over 1 N, later falls belong to the same dip, and the force has to get back to within 1 N of where that began.
 
@@ -20,6 +20,7 @@
 - Anyone who reaches the port may drive the press.
 - A test goes on when its client disconnects.
 - The threshold is a share of that test's own highest force so far.
+- A carton gives way when the crosshead comes down on it at 1.8 mm/min or more, and its force doesn't rise. It has then lost all that's between that force and the test's peak, even if it crept there under a lighter load or in a position hold.
 - A carton that creeps away faster than the plate comes down has collapsed, once it has lost the threshold.
 - The press starts at the top, with a new single-wall carton and a limit of 10,000 N.
 - It moves and reads its force every 0.01 s, so the force can pass the limit by one tick's travel. That's at most 0.1 mm, or 334 N on the stiffest carton. A force that equals the limit isn't an overload.

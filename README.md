@@ -92,13 +92,14 @@ The proofs cover the press, from a parsed command to the figures that it keeps. 
 - An idle press that isn't overloaded takes any plan.
 
 **Collapse (3, 4)**
-- A test only ends in a collapse if its last force is below its peak by at least the chosen threshold, and its dip is that deep too.
+- A test only ends in a collapse if its last force is below its peak by at least the chosen threshold. The carton has to be giving way too, or else its dip has to be that deep.
+- A carton *gives way* when the crosshead comes down on it at 1.8 mm/min or more, and its force doesn't rise.
 - A dip only grows by force that's lost while the press pushes. The ticks that count as pushing or as unloading are just those that NOTES.md lists.
 - No dip grows as the crosshead rises, in a position hold, or while the force keeps up with a ramp that eases it off.
 - All the force that's lost in a push counts, and is carried over to the next, apart from up to 1 N if the push ends on its load. Of a dip that was over 1 N, at most 1 N is left once the force is back where it began.
-- A test ends in the tick that its dip reaches the threshold. The crosshead then stays where it is until the next test or retraction, and the result doesn't change.
+- A test ends in the tick that its dip reaches the threshold, or that its carton gives way that far below the peak. The crosshead then stays where it is until the next test or retraction, and the result doesn't change.
 
-A dip is what the load cell shows in a push. Strength that a carton loses while the press stands still isn't part of one (see NOTES.md).
+A dip is what the load cell shows in a push. Strength that creep takes under a lighter load, or while the press stands still, only counts once the carton gives way. So a slower crush can miss it (see NOTES.md).
 
 **Samples (5)**
 - A test takes one sample at each interval and one when it ends by itself, with that tick's readings. Nothing else adds one.

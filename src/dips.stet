@@ -6,6 +6,10 @@
 //
 // Under force control, creep keeps the force a little short of the load. That looks like the start
 // of a dip, so it's dropped if the push ends with the carton still bearing its load.
+//
+// Creep can also take strength that no dip shows, under a lighter load or a plate that stands
+// still. That comes out when the carton gives way: the plate outruns any creep, and the force still
+// doesn't rise. That force is all the strength that's left, so it's judged against the peak itself.
 import ./units { Force, Newtons, Percent }
 
 pub type Threshold = Percent where 1 <= it <= 100
@@ -48,6 +52,9 @@ pub type Dips {
   pub readonly force: Force = 0,
   pub readonly peak: Force = 0,
   pub readonly first_buckle: Buckle? = none,
+
+  // Whether the latest force was the most that the carton could bear.
+  pub readonly is_giving_way: Bool = false,
 
   // The highest force of the present push.
   crest: Force = 0,
@@ -111,11 +118,18 @@ pub fn Dips.new(threshold: Threshold) -> Dips {
   Dips { threshold }
 }
 
-// How much strength the carton has lost since its peak.
+// How much force the carton has lost under a push, and not won back.
 pub fn Dips.dip(self) -> Force { @earlier_loss + (@crest - @force) }
 
-pub fn Dips.observe(edit self, force: Force, is_pushing: Bool, is_on_load: Bool = false) {
+pub fn Dips.observe(
+  edit self,
+  force: Force,
+  is_pushing: Bool,
+  is_on_load: Bool = false,
+  outruns_creep: Bool = false,
+) {
   claim @force == force and @peak == max(old @peak, force) and @threshold == old @threshold
+  claim @is_giving_way == (is_pushing and outruns_creep and 0 < force <= old @force)
 
   // The dip only grows by force that's lost under a push.
   claim @dip() <= old @dip() + if is_pushing { max(old @force - force, 0) } else { 0 }
@@ -199,6 +213,7 @@ pub fn Dips.observe(edit self, force: Force, is_pushing: Bool, is_on_load: Bool 
 
   @crest = if is_pushing { max(@crest, force) } else { force }
   @earlier_loss = min(loss, max(@lost_from - @crest, 0))
+  @is_giving_way = is_pushing and outruns_creep and 0 < force <= @force
   @force = force
   @is_on_load = is_on_load
   fall = @crest - force
@@ -226,9 +241,15 @@ pub fn Dips.observe(edit self, force: Force, is_pushing: Bool, is_on_load: Bool 
 pub fn Dips.has_collapsed(self) -> Bool {
   // A carton hasn't collapsed while its force is closer to the peak than the threshold.
   claim if (@peak - @force).units * 1000 < @threshold.units * @peak.units { not result }
-  claim result == (@peak > 0 and @dip().units * 1000 >= @threshold.units * @peak.units)
 
-  reaches(@dip(), @threshold, @peak)
+  // Otherwise it has, if it's giving way or its dip is that deep.
+  claim if @peak > 0 and (@peak - @force).units * 1000 >= @threshold.units * @peak.units {
+    result == (@is_giving_way or @dip().units * 1000 >= @threshold.units * @peak.units)
+  }
+
+  claim if @peak == 0 { not result }
+
+  reaches(if @is_giving_way { @peak - @force } else { @dip() }, @threshold, @peak)
 }
 
 fn reaches(dip: Force, threshold: Threshold, peak: Force) -> Bool {

@@ -96,6 +96,21 @@ test "a push only leaves no loss if it ends on its load, and within 1 N of its t
   expect dips.dip() == left
 }
 
+test "a carton that gives way has lost all that's between its force and the peak" {
+  (before, force, outruns_creep, has_collapsed): (Force, Force, Bool, Bool) = each(
+    (801, 800, true, true),
+    (801, 800.001, true, false),
+    (801, 800, false, false),
+    (300, 300, true, true),
+    (300, 300.001, true, false),
+    (0, 0, true, false),
+  )
+  var dips = pushed([1000])
+  dips.observe(before, is_pushing: false)
+  dips.observe(force, is_pushing: true, outruns_creep: outruns_creep)
+  expect dips.has_collapsed() == has_collapsed
+}
+
 test "a wobble far below an earlier peak is only as deep as the wobble" {
   var dips = pushed([1000])
   dips.observe(300, is_pushing: false)

@@ -5,6 +5,10 @@ import ./gauge { Gauge, Reading }
 import ./servo { Leg, Period, Servo }
 import ./units { Mm, Seconds, after_tick, stroke }
 
+// In one tick, which makes 1.8 mm/min. That's so much more than any carton creeps that even the
+// softest pushes back harder, if it can.
+const brisk_travel: Mm = 0.0003
+
 pub type Repeats = Int where 1 <= it <= 1_000_000
 pub type Step = once(Leg) | cycle(there: Leg, back: Leg, times: Repeats)
 
@@ -158,11 +162,12 @@ pub fn Run.tick(edit self, edit frame: Frame) {
   claim before Dips.observe(dips) { identical(dips, old @dips) }
   claim before Gauge.observe(gauge) { identical(gauge, old @gauge) }
   claim every Servo.next_travel(servo) returned _ {
-    every Dips.observe(dips, force, is_pushing, is_on_load) returned _ {
+    every Dips.observe(dips, force, is_pushing, is_on_load, outruns_creep) returned _ {
       identical(dips, @dips)
         and force == frame.force
         and is_pushing == pushes(servo, old frame, frame)
         and is_on_load == (servo.controls_force() and -1 <= servo.setpoint - force <= 1)
+        and outruns_creep == (frame.position - old frame.position >= 0.0003)
     }
   }
 
@@ -181,7 +186,7 @@ pub fn Run.tick(edit self, edit frame: Frame) {
   }
 
   was_overloaded = frame.is_overloaded
-  was_at_bottom = frame.position == stroke
+  started_at = frame.position
   travel = @servo.next_travel(frame.position, frame.force)
   frame.drive(travel)
   @time = after_tick(@time)
@@ -198,14 +203,15 @@ pub fn Run.tick(edit self, edit frame: Frame) {
   prove @gauge.is_within(frame.carton.design.stiffness)
   if frame.force > @dips.peak { @peak_deflection = frame.deflection() }
   is_pushing = not was_overloaded and @servo.is_pushing(travel, frame.force)
-  @dips.observe(frame.force, is_pushing, @servo.is_on_load(frame.force))
+  outruns_creep = frame.position - started_at >= brisk_travel
+  @dips.observe(frame.force, is_pushing, @servo.is_on_load(frame.force), outruns_creep)
 
   // A test that begins overloaded may go on for as long as it's backing off.
   if frame.is_overloaded and (@servo.squeezes or not was_overloaded) {
     @ending = :overload
   } else if @dips.has_collapsed() {
     @ending = :collapse
-  } else if was_at_bottom and travel > 0 {
+  } else if started_at == stroke and travel > 0 {
     @ending = :end_of_stroke
   } else if @servo.is_done(frame.position, frame.force) {
     @begin_next_leg(frame)

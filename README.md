@@ -93,7 +93,7 @@ The proofs cover the press, from a parsed command to the figures that it keeps. 
 
 **Collapse (3, 4)**
 - A test only ends in a collapse if its last force is below its peak by at least the chosen threshold. The carton has to be giving way too, or else its dip has to be that deep.
-- A carton *gives way* when the crosshead comes down on it at 1.8 mm/min or more, and its force doesn't rise.
+- A carton *gives way* when the crosshead comes down on it at 1.8 mm/min or more, and its force doesn't rise. That force really is the most that it can bear there, so relaxing is never taken for it.
 - A dip only grows by force that's lost while the press pushes. The ticks that count as pushing or as unloading are just those that NOTES.md lists.
 - No dip grows as the crosshead rises, in a position hold, or while the force keeps up with a ramp that eases it off.
 - All the force that's lost in a push counts, and is carried over to the next, apart from up to 1 N if the push ends on its load. Of a dip that was over 1 N, at most 1 N is left once the force is back where it began.

@@ -68,8 +68,13 @@ spec fn Knot.leads_to(self, to: Knot) -> Bool {
     and (to.force - @force).units <= 5 * (to.deflection - @deflection).units + 4
 }
 
+// No corner is higher than the load at which the design creeps at its full rate.
+spec fn Design.covers(self, knots: [Knot; 5]) -> Bool {
+  every knot in knots { knot.force <= max(@buckle, @peak) }
+}
+
 fn Design.knots(self) -> [Knot; 5] {
-  claim is_gradual(result)
+  claim is_gradual(result) and @covers(result)
 
   seating = share(@buckle, 2)
   seated = Knot { deflection: @slack + give(seating, @stiffness), force: seating }
@@ -97,6 +102,8 @@ fn Knot.on_to(self, force: Force, stiffness: WallStiffness) -> Knot {
 fn Knot.force_toward(self, to: Knot, deflection: Position) -> Force {
   require 0 <= @deflection <= deflection < to.deflection
 
+  claim result <= max(@force, to.force)
+
   rise = (to.force - @force).units * (deflection - @deflection).units
   @force + Newtons.units(rise / (to.deflection - @deflection).units)
 }
@@ -111,7 +118,7 @@ pub type Carton {
   // Creep that hasn't yet added up to a nanometre of dent.
   crept_picometres: Picometres = 0,
 }
-  claim is_gradual(@knots)
+  claim is_gradual(@knots) and @design.covers(@knots)
 
   // A dent never comes out.
   claim every method { @dent >= old @dent and @design == old @design }
@@ -126,7 +133,9 @@ pub spec fn Carton.elastic_force(self, deflection: Mm) -> Int {
 pub fn Carton.new(design: Design) -> Carton { Carton { design, knots: design.knots() } }
 
 // The most that the carton can bear at this deflection.
-fn Carton.strength_at(self, deflection: Position) -> Force {
+pub fn Carton.strength_at(self, deflection: Position) -> Force {
+  claim result <= max(@design.buckle, @design.peak)
+
   var from = Knot { deflection: 0, force: 0 }
   for to in @knots {
     if deflection < to.deflection { return from.force_toward(to, deflection) }
@@ -143,6 +152,10 @@ pub fn Carton.force_at(self, deflection: Position) -> Force {
 
   // It never pushes back harder than a spring of its stiffness would.
   claim if result > 0 { result.units * 1000 <= @elastic_force(deflection) }
+
+  // It only gives less than that spring, apart from rounding, if that's all that it can bear.
+  claim result == @strength_at(deflection)
+    or @elastic_force(deflection) < result.units * 1000 + 1000
 
   if deflection <= @dent { return 0 }
   min(spring_force(deflection - @dent, @design.stiffness), @strength_at(deflection))
@@ -180,6 +193,12 @@ pub fn Carton.bear(edit self, deflection: Position) {
   claim @elastic_force(deflection)
     <= (old self).force_at(deflection).units * 1000 + @design.stiffness + 1000
 
+  // It dents no further than that, apart from creep, which is at most 167 nm.
+  claim {
+    spec force = (old self).force_at(deflection)
+    force == 0 or @elastic_force(deflection) >= force.units * 1000 - 167 * @design.stiffness
+  }
+
   if deflection <= @dent { return }
   force = @force_at(deflection)
 
@@ -194,6 +213,8 @@ pub fn Carton.bear(edit self, deflection: Position) {
 
 // Creep goes with the fourth power of the load, so half the load creeps a sixteenth as fast.
 fn Design.picometres_per_tick(self, force: Force) -> Int {
+  claim if force <= max(@buckle, @peak) { 0 <= result < 167_000 }
+
   full_rate = @creep.units * 1_000_000 / units.ticks_per_minute
   full_load = 10_000
   load = force.units * full_load / max(@buckle, @peak).units

@@ -37,10 +37,24 @@ pub type Frame {
   // The carton has dented under the present reading.
   claim @has_borne(@force, @deflection())
 
+  // But it has only relaxed by one tick's creep since that reading.
+  claim if @force > 0 {
+    @position > 0
+      and @carton.elastic_force(@deflection())
+        >= @force.units * 1000 - 167 * @carton.design.stiffness
+  }
+
 // Whether the carton has dented enough to account for this reading, apart from 3 nm and 0.001 N.
 // That's true of each reading as it's taken, and stays true, since a dent never comes out.
 pub spec fn Frame.has_borne(self, force: Force, deflection: Mm) -> Bool {
   @carton.elastic_force(deflection) <= force.units * 1000 + 3 * @carton.design.stiffness + 1000
+}
+
+// Whether the reading is the most that this carton can bear, within 2 nm of this deflection.
+pub spec fn Frame.is_at_strength(self, carton: Carton) -> Bool {
+  any plate: Position {
+    0 <= @deflection() - plate <= 0.000002 and carton.strength_at(plate) == @force
+  }
 }
 
 pub fn Frame.new(design: Design) -> Frame { Frame { carton: Carton(design) } }
@@ -65,6 +79,11 @@ pub fn Frame.drive(edit self, travel: Mm) {
   // That force is no more than a spring of the carton's stiffness would give.
   claim if @force > 0 {
     @force.units * 1000 <= (old @carton).elastic_force(@deflection())
+  }
+
+  // Relaxing can't keep the force from rising at 1.8 mm/min, so then the carton can bear no more.
+  claim if @position - old @position >= 0.0003 and @force <= old @force and old @force > 0 {
+    @is_at_strength(old @carton)
   }
 
   claim @carton.design == old @carton.design and @carton.dent >= old @carton.dent

@@ -151,6 +151,9 @@ pub fn Run.tick(edit self, edit frame: Frame) {
     }
   }
 
+  // A carton is only said to give way if it really can bear no more.
+  claim if @dips.is_giving_way { frame.is_at_strength(old frame.carton) }
+
   // A collapse ends the test in its own tick. It's called one, unless the press is overloaded.
   claim if @dips.has_collapsed() {
     @ending == :collapse or (@ending == :overload and frame.is_overloaded)

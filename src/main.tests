@@ -266,6 +266,21 @@ test "an overload stops the press, which can be backed off and reset" {
   })
 }
 
+test "a reset doesn't put the load back on while a slow force ramp is backing off" {
+  with_server(() => {
+    expect send("a", "carton damp") == "ok"
+    expect send("a", "limit 1400") == "ok"
+    expect outcome_of("ramp position 50 at 600").contains(" ending=overload ")
+    expect send("a", "run ramp force 500 at 0.5").starts_with("ok ")
+    wait(5s)
+
+    relaxed = field(send("a", "status"), "force")
+    expect send("b", "reset") == "ok"
+    status = send("a", "status")
+    expect status.starts_with("ok state=testing ") and field(status, "force") < relaxed
+  })
+}
+
 test "samples are numbered across tests, and can be read again" {
   with_server(() => {
     expect send("a", "samples 0 10") == "ok count=0 lost=0 next=0"

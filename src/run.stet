@@ -121,6 +121,11 @@ pub fn Run.tick(edit self, edit frame: Frame) {
   // An overload ends the test in the tick that it happens.
   claim if frame.is_overloaded and not old frame.is_overloaded { @ending == :overload }
 
+  // An overloaded press never builds up a load that it's waiting to put on, so no reset is a jolt.
+  claim if frame.is_overloaded and @ending is none and @servo.controls_force() {
+    @servo.setpoint <= frame.force + 1
+  }
+
   // Force that I take off myself is never a dip or a collapse: not as the crosshead rises, or is
   // told to stand still, and not while the force keeps up with a ramp that eases it off.
   claim {

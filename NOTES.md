@@ -27,6 +27,7 @@
 - Its frame flexes by 1 mm for each 10,000 N, and its sensors have no noise.
 - Setting the limit below the present force is an overload. Raising it doesn't clear one.
 - An overloaded press runs a test that begins by backing off or holding its position. That test ends as `overload` at its first step that would push, which includes a force hold.
+- If the carton relaxes faster than a falling force ramp on an overloaded press, the ramp goes on from the force that's left. So it ends early, and a reset doesn't put that force back on.
 - When a test ends, the crosshead stays where it is, and the carton goes on relaxing under it.
 - A force ramp ends within 1 N of its target. It slows down while the force lags, as it does in slack or in a buckle.
 - The press pushes in a position ramp that goes down, and in a force hold or a rising force ramp unless the crosshead is going up. A falling force ramp only pushes once the carton has sunk over 1 N below it. An overloaded press never pushes.

@@ -215,6 +215,7 @@ pub fn Run.tick(edit self, edit frame: Frame) {
   @dips.observe(frame.force, is_pushing, @servo.is_on_load(frame.force), outruns_creep)
 
   // A test that begins overloaded may go on for as long as it's backing off.
+  if frame.is_overloaded { @servo.ease_to(frame.force) }
   if frame.is_overloaded and (@servo.squeezes or not was_overloaded) {
     @ending = :overload
   } else if @dips.has_collapsed() {

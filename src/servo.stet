@@ -119,6 +119,12 @@ pub fn Servo.next_travel(edit self, position: Position, force: Force) -> Mm {
   }
 }
 
+// Lets a falling force ramp go on from a force that has got ahead of it. That's for a press that
+// may not follow a relaxing carton down, and would otherwise lunge after it once it may.
+pub fn Servo.ease_to(edit self, force: Force) {
+  if @leg is :ramp_force(to, _) and not @squeezes { @setpoint = force.clamp(to, @setpoint) }
+}
+
 // Half a second of the ramp, and enough besides to get a slow ramp through the slack.
 fn max_lead(rate: LoadRate) -> Newtons { Newtons.units(rate.units / 2) + 10 }
 

@@ -41,6 +41,10 @@ fn outcome_on(carton: Str, plans: [Str]) -> Text {
   outcome
 }
 
+fn last_sampled_force() -> F64 {
+  send("a", "samples 0 1000").words().last()?.to_float() else panic("there's no sample")
+}
+
 fn has_stiffness(outcome: Str, stiffness: F64) -> Bool {
   not outcome.contains("stiffness=none")
     and (field(outcome, "stiffness") / stiffness - 1.0).abs() <= 0.005
@@ -148,6 +152,16 @@ test "a buckle under a steady load is reported when the carton later collapses" 
   expect has_force(outcome, "buckle", 979.9) and has_force(outcome, "buckle_dip", 29.5)
 }
 
+test "a falling force ramp that runs out in a buckle still ends on its target" {
+  plan = "ramp force 4000 at 100; hold force for 1388.3; ramp force 3999.9 at 0.1"
+  with_server(speed: 1000, scenario: () => {
+    expect send("a", "carton double-wall") == "ok"
+    outcome = outcome_of("interval=3600 {plan}; hold force for 100")
+    expect outcome.contains(" ending=completed step=4 ")
+    expect (last_sampled_force() - 3999.9).abs() <= 1.0 and has_force(outcome, "buckle", 4000.0)
+  })
+}
+
 test "a dip that's still there when the test ends isn't a buckle" {
   outcome = outcome_on("single-wall", ["ramp position 6.5 at 12.7"])
   expect outcome.contains(" ending=completed ") and outcome.ends_with(no_buckle)
@@ -165,9 +179,7 @@ test "a carton that gives way under a lighter load has lost its strength since t
     expect send("a", "carton damp") == "ok"
     outcome = outcome_of("threshold={threshold} interval=3600 {plan}")
     expect outcome.contains(" ending=collapse step=3 ") and has_force(outcome, "peak", 1399.5)
-
-    force = send("a", "samples 0 1").words().last()?.to_float() else panic("there's no sample")
-    expect left - 16.0 < force <= left
+    expect left - 16.0 < last_sampled_force() <= left
   })
 }
 

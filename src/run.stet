@@ -188,6 +188,15 @@ pub fn Run.tick(edit self, edit frame: Frame) {
     }
   }
 
+  // A test never leaves a ramp short of its target, or past it.
+  claim if @step != old @step or @leg != old @leg or @ending == :completed {
+    match old @servo.leg {
+      :ramp_position(to, _) => frame.position == to
+      :ramp_force(to, _) => -1 <= frame.force - to <= 1
+      :hold(_, _) => true
+    }
+  }
+
   // The next leg starts from where the press is, so it knows which way it's going.
   claim every Servo.new(_, position, force) returned _ {
     position == frame.position and -1 <= force - frame.force <= 1

@@ -29,7 +29,7 @@
 - An overloaded press runs a test that begins by backing off or holding its position. That test ends as `overload` at its first step that would push, which includes a force hold.
 - If the carton relaxes faster than a falling force ramp on an overloaded press, the ramp goes on from the force that's left. So it ends early, and a reset doesn't put that force back on.
 - When a test ends, the crosshead stays where it is, and the carton goes on relaxing under it.
-- A force ramp ends within 1 N of its target. It slows down while the force lags, as it does in slack or in a buckle.
+- A force ramp ends within 1 N of its target, so even a falling one waits out a buckle. It slows down while the force lags, as it does in slack or in a buckle.
 - The press pushes in a position ramp that goes down, and in a force hold or a rising force ramp unless the crosshead is going up. A falling force ramp only pushes once the carton has sunk over 1 N below it. An overloaded press never pushes.
 - The press unloads in a position ramp that goes up, and all through a falling force ramp, even one that follows a creeping carton down.
 - Creep keeps a controlled force up to 0.6 N short of its load. So if a push ends within 1 N of its load and of its own highest force, what it lost doesn't count toward a dip.

@@ -102,6 +102,9 @@ The proofs cover the press, from a parsed command to the figures that it keeps. 
 
 A dip is what the load cell shows in a push. Strength that creep takes under a lighter load, or while the press stands still, only counts once the carton gives way. So a slower crush can miss it (see NOTES.md).
 
+**Ramps**
+- A test only moves on from a ramp when it's at the target position, or within 1 N of the target force.
+
 **Samples (5)**
 - A test takes one sample at each interval and one when it ends by itself, with that tick's readings. Nothing else adds one.
 - The buffer gives back the samples that were put in it, in order. It skips only those that no longer fit, and counts them exactly.
@@ -125,7 +128,7 @@ A dip is what the load cell shows in a push. Strength that creep takes under a l
 ## What's only tested
 
 - The shapes of the cartons' curves, and their creep.
-- The control loop's rates and smooth changes of mode, and that a test follows its steps in order and knows when each is done. So is backing off by running a test on an overloaded press.
+- The control loop's rates and smooth changes of mode, and that a test follows its steps in order, gets to the end of each ramp and times each hold. So is backing off by running a test on an overloaded press.
 - That the force's lag behind creep stays within the 1 N that's allowed for it.
 - Which force a buckle of 1 N or less is said to have fallen from.
 - Keeping time, and all of the protocol, including that each command reaches the right rule and that replies show the right numbers.

@@ -158,7 +158,7 @@ test "a falling force ramp that runs out in a buckle still ends on its target" {
     expect send("a", "carton double-wall") == "ok"
     outcome = outcome_of("interval=3600 {plan}; hold force for 100")
     expect outcome.contains(" ending=completed step=4 ")
-    expect (last_sampled_force() - 3999.9).abs() <= 1.0 and has_force(outcome, "buckle", 4000.0)
+    expect (last_sampled_force() - 3999.9).abs() <= 1.0 and has_force(outcome, "buckle", 3999.9)
   })
 }
 

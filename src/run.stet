@@ -225,7 +225,7 @@ pub fn Run.tick(edit self, edit frame: Frame) {
 
   // A test that begins overloaded may go on for as long as it's backing off.
   if frame.is_overloaded { @servo.ease_to(frame.force) }
-  if frame.is_overloaded and (@servo.squeezes or not was_overloaded) {
+  if frame.is_overloaded and (@servo.has_to_push(frame.force) or not was_overloaded) {
     @ending = :overload
   } else if @dips.has_collapsed() {
     @ending = :collapse

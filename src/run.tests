@@ -137,6 +137,27 @@ test "after an overload, a test may back off but ends when it would push again" 
   expect run.ending == :overload and run.step == 1 and frame.force < 500
 }
 
+// It relaxes at nearly 55 N/s, which is as fast as any carton does.
+fn overloaded_creeper() -> Frame {
+  var frame = Frame(Design { ..creeper, dip: 0 })
+  frame.set_limit(1090)
+  expect run_on(edit frame, [:once(:ramp_position(1, 12.7))]).ending == :overload
+  frame
+}
+
+test "an overloaded press backs off to a force at any rate" (rate: servo.LoadRate, tenths: Tenths) {
+  var frame = overloaded_creeper()
+  to: servo.Load = units.Newtons(880 + tenths * 20)
+  run = run_on(edit frame, [:once(:ramp_force(to, rate))])
+  expect run.ending == :completed and (frame.force - to).abs() <= 1
+}
+
+test "an overloaded press ends a test whose ramp it would have to push to finish" {
+  var frame = overloaded_creeper()
+  run = run_on(edit frame, [:cycle(:ramp_force(1080, 100), :ramp_force(1080, 100), 10)])
+  expect run.ending == :overload and 1078 < frame.force < 1079
+}
+
 type Move = to_position(Tenths) | to_force(Tenths) | hold(servo.Mode)
 type Tenths = Int where 0 <= it <= 10
 

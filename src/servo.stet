@@ -138,10 +138,15 @@ fn Servo.travel_to_setpoint(self, force: Force) -> Mm {
   Mm.units((@setpoint - force).units * 1000 / assumed_stiffness)
 }
 
+// Even a ramp that eases off has to push if the carton sinks away from under it.
+pub fn Servo.has_to_push(self, force: Force) -> Bool {
+  @squeezes or (@controls_force() and force < @setpoint - force_tolerance)
+}
+
 // Whether a fall in force would be the carton's doing, after a tick that moved the crosshead by
-// `travel`. Even a ramp that eases off is pushing if the carton sinks away from under it.
+// `travel`.
 pub fn Servo.is_pushing(self, travel: Mm, force: Force) -> Bool {
-  travel >= 0 and (@squeezes or (@controls_force() and force < @setpoint - force_tolerance))
+  travel >= 0 and @has_to_push(force)
 }
 
 // Whether the press is taking force off, and isn't loading the carton or standing still. A slow
@@ -153,10 +158,7 @@ pub fn Servo.is_unloading(self, travel: Mm) -> Bool {
 pub fn Servo.is_done(self, position: Position, force: Force) -> Bool {
   match @leg {
     :ramp_position(to, _) => position == to
-    :ramp_force(to, _) => {
-      shortfall = if @squeezes { to - force } else { force - to }
-      @setpoint == to and shortfall <= force_tolerance
-    }
+    :ramp_force(to, _) => @setpoint == to and @is_on_load(force)
     :hold(_, period) => @elapsed >= period
   }
 }

@@ -87,7 +87,7 @@ Each is a line of `number test step time position deflection force`. Numbers sta
 The proofs cover the press, from a parsed command to the figures that it keeps. The numbers are those of the rules in NOTES.md.
 
 **Overload and backing off (1, 2)**
-- Once it reads a force over the limit, the press goes no further down until it's reset. A test that overloads the press ends in that same tick.
+- Once it reads a force over the limit that you set, the press goes no further down until it's reset. A test that overloads the press ends in that same tick.
 - The press never refuses to retract, and then rises at full speed until it's at the top or is stopped. An overload never holds back an upward move.
 - While it's overloaded, the load that a test aims for is never over 1 N above the force, so a reset causes no jolt.
 - An idle press that isn't overloaded takes any plan.

@@ -21,6 +21,9 @@ pub type Frame {
   // A force that's over the limit has always tripped the interlock.
   claim if @force > @limit { @is_overloaded }
 
+  // The limit stays as it was set.
+  claim every method except [set_limit] { @limit == old @limit }
+
   // Nothing else trips it, and only a reset clears it.
   claim every method {
     if @is_overloaded { old @is_overloaded or @force > @limit }

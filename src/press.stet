@@ -34,6 +34,14 @@ pub type Press {
     if old @frame.is_overloaded { @frame.is_overloaded }
   }
 
+  // The limit stays as it was set.
+  claim every method except [set_limit] { @frame.limit == old @frame.limit }
+
+  // A retraction only ends as time passes, or when it's stopped.
+  claim every method except [tick, stop] {
+    if old @activity() is :retracting { @activity() is :retracting }
+  }
+
   // Only a running test moves the press, and no retraction is waiting to once it ends.
   claim if @run is some(run) and run.ending is none {
     run.is_following(@frame) and not @is_retracting
@@ -188,6 +196,9 @@ pub fn Press.reset(edit self) {
 }
 
 pub fn Press.set_limit(edit self, limit: Limit) {
+  claim succeeds == (old @activity() is :idle)
+  claim @frame.limit == if succeeds { limit } else { old @frame.limit }
+
   @check_idle()
   @frame.set_limit(limit)
 }

@@ -93,14 +93,14 @@ The proofs cover the press, from a parsed command to the figures that it keeps. 
 - An idle press that isn't overloaded takes any plan.
 
 **Collapse (3, 4)**
-- A test only ends in a collapse if its last force is below its peak by at least the chosen threshold. The carton has to be giving way too, or else its dip has to be that deep.
 - A carton *gives way* when the crosshead comes down on it at 1.8 mm/min or more, and its force doesn't rise. That force really is the most that it can bear there, so relaxing is never taken for it.
+- A test only ends in a collapse if its last force is below its peak by at least the chosen threshold. The carton has to be giving way too, or else its dip has to be that deep.
 - A dip only grows by force that's lost while the press pushes. The ticks that count as pushing or as unloading are just those that NOTES.md lists.
 - No dip grows as the crosshead rises, in a position hold, or while the force keeps up with a ramp that eases it off.
 - All the force that's lost in a push counts, and is carried over to the next, apart from up to 1 N if the push ends on its load. Of a dip that was over 1 N, at most 1 N is left once the force is back where it began.
 - A test ends in the tick that its dip reaches the threshold, or that its carton gives way that far below the peak. The crosshead then stays where it is until the next test or retraction, and the result doesn't change.
 
-A dip is what the load cell shows in a push. Strength that creep takes under a lighter load, or while the press stands still, only counts once the carton gives way. So a slower crush can miss it (see NOTES.md).
+A dip is what the load cell shows in a push, so it includes a sound carton's relaxing under a very slow one. Strength that creep takes under a lighter load, or while the press stands still, only counts once the carton gives way. So a slower crush can miss it (see NOTES.md).
 
 **Ramps**
 - A test only moves on from a ramp when it's at the target position, or within 1 N of the target force.
@@ -115,7 +115,7 @@ A dip is what the load cell shows in a push. Strength that creep takes under a l
 
 **Stiffness (8)**
 - `stiffness` is the slope of the test's steepest stretch, to the nearest 0.1 N/mm, and is `none` only if there's no stretch. A stretch runs from any reading to the first that's 20 N higher, if the deflection has grown, and the force neither came back to its start nor was taken off in between.
-- It's never over 0.1% steeper than the carton. That it isn't too soft either is only tested, and creep can make a very slow rise read soft.
+- It's never over 0.1% steeper than the carton. That it isn't too soft either is only tested. Creep makes a rise under a heavy load read soft, by 5% for a damp box that's near its peak at 12.7 mm/min, and by more if it's slower.
 
 **Buckles (9)**
 - A test has a buckle to report once a dip of over 1 N and at least 1% has come back to within 1 N of the force that it fell from.

@@ -54,6 +54,8 @@ fn has_force(outcome: Str, name: Str, force: F64) -> Bool {
   not outcome.contains("{name}=none") and (field(outcome, name) - force).abs() <= 1.0
 }
 
+fn has_time(outcome: Str, time: F64) -> Bool { (field(outcome, "time") - time).abs() <= 0.5 }
+
 const no_buckle = " buckle=none buckle_dip=none"
 
 test "clients share one press" {
@@ -159,6 +161,36 @@ test "a falling force ramp that runs out in a buckle still ends on its target" {
     outcome = outcome_of("interval=3600 {plan}; hold force for 100")
     expect outcome.contains(" ending=completed step=4 ")
     expect (last_sampled_force() - 3999.9).abs() <= 1.0 and has_force(outcome, "buckle", 3999.9)
+  })
+}
+
+test "a force hold that begins in a buckle keeps the load of the hold before it" {
+  (carton, load, first, second, time, dip) = each(
+    ("double-wall", 4000.0, "1389", "600", 2029.7, 415.4),
+    ("single-wall", 1750.0, "516.5", "60", 594.6, 92.0),
+  )
+  with_server(speed: 1000, scenario: () => {
+    expect send("a", "carton {carton}") == "ok"
+    outcome =
+      outcome_of("ramp force {load} at 100; hold force for {first}; hold force for {second}")
+    expect outcome.contains(" ending=completed step=3 ") and has_time(outcome, time)
+    expect (last_sampled_force() - load).abs() <= 1.0
+    expect has_force(outcome, "buckle", load) and has_force(outcome, "buckle_dip", dip)
+  })
+}
+
+test "a carton that buckles between two force holds collapses as it would in one" {
+  outcome = outcome_on("damp", ["ramp force 980 at 100; hold force for 65.5; hold force for 5000"])
+  expect outcome.contains(" ending=collapse step=3 ") and has_time(outcome, 2365.5)
+  expect has_force(outcome, "buckle", 979.9) and has_force(outcome, "buckle_dip", 29.5)
+}
+
+test "a force hold after a position hold keeps the force that the carton has relaxed to" {
+  with_server(speed: 1000, scenario: () => {
+    expect send("a", "carton double-wall") == "ok"
+    outcome = outcome_of("ramp force 4000 at 100; hold position for 600; hold force for 60")
+    expect outcome.contains(" ending=completed ") and outcome.ends_with(no_buckle)
+    expect (last_sampled_force() - 3787.0).abs() <= 1.0
   })
 }
 

@@ -197,6 +197,16 @@ pub fn Run.tick(edit self, edit frame: Frame) {
     }
   }
 
+  // A force hold keeps the load of a force step before it, whatever the carton bears just then.
+  // After a position step, it keeps the force as it is.
+  claim if @ending is none and @servo.leg is :hold(:force, _) {
+    @servo.setpoint == match old @servo.leg {
+      :ramp_force(to, _) => to
+      :hold(:force, _) => old @servo.setpoint
+      :ramp_position(_, _) | :hold(:position, _) => frame.force
+    }
+  }
+
   // The next leg starts from where the press is, so it knows which way it's going.
   claim every Servo.new(_, position, force) returned _ {
     position == frame.position and -1 <= force - frame.force <= 1

@@ -1,4 +1,5 @@
 import ./carton { Design, single_wall }
+import ./replies
 
 const steady: Design = Design { ..single_wall, creep: 0 }
 const damp: Design = Design { ..single_wall, creep: 1 }
@@ -316,6 +317,46 @@ test "a carton that buckles and bears its load again is reported, whatever it bo
   expect run.dips.first_buckle is some(buckle)
     and load - 5 <= buckle.force <= load + 1
     and (buckle.force - buckle.depth - lowest).abs() <= 1
+}
+
+// All that a test shows apart from its step numbers: each tick's readings, and then its result.
+fn report_on(take frame: Frame, take steps: List<Step>) -> List<Text> {
+  var run = Run(Plan { steps }, frame), lines = List<Text>()
+  while run.ending is none {
+    run.tick(edit frame)
+    lines.push("{run.time} {frame.position} {frame.force}")
+  }
+
+  lines + replies.outcome(1, run)
+    .words()
+    .filter(word => not word.starts_with("step="))
+    .map(word => copy word)
+}
+
+type Ticks = Int where 1 <= it <= 10
+
+test "splitting a force hold changes nothing, even in a buckle or a collapse" (
+  newtons: HeavyLoad,
+  ticks: Ticks,
+  seconds: ShortWait,
+) {
+  load: servo.Load = units.Newtons(newtons)
+  var frame = Frame(creeper)
+  _ = run_on(edit frame, [:once(:ramp_force(load - 5, 5000))])
+  before: List<Step> = each(
+    [],
+    [:once(:ramp_force(load, 5000))],
+    [:cycle(:ramp_force(500, 5000), :ramp_force(load, 5000), 2)],
+    [:once(:ramp_position(frame.position + 0.001, 60))],
+  )
+
+  // The pieces are so short that some begin in any dip.
+  piece = units.tick * ticks
+  count = seconds * 100 / ticks
+  whole: List<Step> = [:once(:hold(:force, piece * count))]
+  split = List.filled(count, Step.once(:hold(:force, piece)))
+  after: List<Step> = [:once(:ramp_force(800, 500))]
+  expect report_on(frame, before + split + after) == report_on(frame, before + whole + after)
 }
 
 // A share of the carton's peak, and a hold that lets it creep from there.

@@ -3,7 +3,6 @@
 ## Open questions
 - **Should a crush that's slower than 1.8 mm/min count strength that creep took earlier?** It doesn't, since at that speed a falling force may only be relaxing. So a single-wall box that's crushed just past its 3000 N peak, held in position for an hour and crushed again at 1 mm/min ends at about 1840 N, and not 2400 N. With `threshold=70` that test never ends in a collapse.
 - **Should relaxing under a very slow position ramp count as a dip?** It does, though a position hold's doesn't. So `ramp force 2900 at 100; ramp position 10.5 at 0.01` ends in a collapse on a `single-wall dip=0` that could still bear 2900 N, and a shorter crawl gives it a buckle. Counting only a carton that gives way would stop that, but then no crush below 1.8 mm/min would collapse.
-- **Should a force hold that begins in a buckle keep the load of the step before?** It keeps the force as it is. So if a double-wall box is buckling under 4000 N just as one hold ends, the next holds what's left, such as 3783 N, and no buckle is reported.
 - **Should a force ramp be able to go right up to the limit?** On the stiffest cartons, rounding can take the force up to 0.005 N past its target. So `limit 1114.123` and a ramp to that force overload the press on a `crate`.
 - **Should the press refuse a speed that's too high for its carton?** It doesn't, and a stiff, weak carton can then peak between two readings. At 600 mm/min, `mailer stiffness=5000` shows a peak of 600 N, and not 700 N. A weaker one can be crushed flat with no collapse.
 - **Which peak does a dip fall from, if the test bore more earlier on?** It's taken as the force at which that dip began. So a box that's loaded to 4100 N, eased to 4000 N and held there reports a buckle of 4000 N once it bears that again. Whether it has collapsed is still judged against 4100 N.
@@ -19,6 +18,7 @@
 7. A dent never comes out of a carton.
 8. Reloading a carton shows me its stiffness, whatever load my test began under, and the figure is never steeper than the carton, apart from rounding.
 9. If my carton buckles and then bears its load again, I'm told. Neither my own unloading nor the final collapse is ever called a buckle.
+10. Splitting a force hold in two never changes the curve, the ending or the figures.
 
 ## Other rules
 - Anyone who reaches the port may drive the press.

@@ -60,8 +60,10 @@ Lengths are in mm, forces in N and times in simulated seconds. The *position* is
 | Step | What it does |
 |-|-|
 | `ramp MODE TARGET at RATE` | Goes to the target, from wherever the press is. |
-| `hold MODE for SECONDS` | Keeps the position or the force as it is, for up to a year. |
+| `hold MODE for SECONDS` | Keeps the position or the force, for up to a year. |
 | `cycle MODE THERE BACK at RATE times COUNT` | Ramps to one target and then the other, up to a million times. |
+
+A force hold that comes straight after a force ramp, cycle or hold keeps that step's load, even if the carton isn't bearing it just then. So splitting a hold in two only changes the step numbers. One that opens a test, or follows a position step, keeps the force as it is.
 
 MODE is `position` (0 to 100 mm, at up to 600 mm/min) or `force` (0 to 10,000 N, at up to 5000 N/s). The settings are `threshold`, the percentage of its peak that a carton has to lose to have collapsed (1 to 100, and 20 by default), and `interval`, the time between samples (from 0.01, and 0.1 by default).
 
@@ -102,8 +104,9 @@ The proofs cover the press, from a parsed command to the figures that it keeps. 
 
 A dip is what the load cell shows in a push, so it includes a sound carton's relaxing under a very slow one. Strength that creep takes under a lighter load, or while the press stands still, only counts once the carton gives way. So a slower crush can miss it (see NOTES.md).
 
-**Ramps**
+**Ramps and holds (10)**
 - A test only moves on from a ramp when it's at the target position, or within 1 N of the target force.
+- From start to end, a force hold aims for the load of the force step before it. If it opens a test or follows a position step, it aims for the force that it began with. That a split hold then gives the same curve and result is only tested.
 
 **Samples (5)**
 - A test takes one sample at each interval and one when it ends by itself, with that tick's readings. Nothing else adds one.

@@ -207,9 +207,9 @@ pub fn Run.tick(edit self, edit frame: Frame) {
     }
   }
 
-  // The next leg starts from where the press is, so it knows which way it's going.
-  claim every Servo.new(_, position, force) returned _ {
-    position == frame.position and -1 <= force - frame.force <= 1
+  // Any other leg starts from where the press is, so it knows which way it's going.
+  claim every Servo.new(leg, position, force) returned _ {
+    position == frame.position and (leg is :hold(:force, _) or -1 <= force - frame.force <= 1)
   }
 
   was_overloaded = frame.is_overloaded

@@ -54,7 +54,7 @@ pub spec fn Servo.is_on_course(self, position: Position) -> Bool {
 
 type Remainder = Int where 0 <= it < units.ticks_per_minute
 
-// Every leg starts from where the press is, so that a change of mode causes no jolt.
+// A leg starts from where the press is, so that a change of mode causes no jolt.
 pub fn Servo.new(leg: Leg, position: Position, force: Force) -> Servo {
   claim result.leg == leg and result.setpoint == force and result.is_on_course(position)
   claim if leg is :ramp_force(to, _) { result.squeezes == (to > force) }
@@ -68,12 +68,19 @@ pub fn Servo.new(leg: Leg, position: Position, force: Force) -> Servo {
   Servo { leg, squeezes, setpoint: force }
 }
 
-// Starts the next leg. It keeps a setpoint that was reached, so that a hold after a ramp to 500 N
-// holds 500 N, and not the 499 N at which the ramp ended.
+// Starts the next leg. It keeps a setpoint that was reached, so that the next ramp goes on from
+// 500 N, and not the 499 N at which this one ended. A force hold keeps even one that the carton has
+// sunk away from.
 pub fn Servo.followed_by(self, leg: Leg, position: Position, force: Force) -> Servo {
-  claim result.leg == leg and (result.setpoint - force).abs() <= 1 and result.is_on_course(position)
+  claim result.leg == leg and result.is_on_course(position)
+  claim if leg is :hold(:force, _) and @controls_force() {
+    result.setpoint == @setpoint
+  } else {
+    (result.setpoint - force).abs() <= 1
+  }
 
-  Servo(leg, position, if @is_on_load(force) { @setpoint } else { force })
+  keeps_setpoint = if leg is :hold(:force, _) { @controls_force() } else { @is_on_load(force) }
+  Servo(leg, position, if keeps_setpoint { @setpoint } else { force })
 }
 
 pub fn Servo.controls_force(self) -> Bool {

@@ -310,6 +310,37 @@ test "an overload stops the press, which can be backed off and reset" {
   })
 }
 
+// Runs a plan on a new carton under this limit.
+fn outcome_within(limit: F64, carton: Str, plan: Str) -> Text {
+  var outcome = ""
+  with_server(speed: 1000, scenario: () => {
+    expect send("a", "carton {carton}") == "ok" and send("a", "limit {limit}") == "ok"
+    outcome = outcome_of(plan)
+  })
+
+  outcome
+}
+
+test "a load that equals the limit is reached without an overload" {
+  (limit, carton, plan) = each(
+    (9300.0, "crate stiffness=4900", "ramp force 9300 at 200; hold force for 10"),
+    (1114.123, "crate", "ramp force 1114.123 at 100"),
+    (10_000.0, "crate stiffness=4986", "ramp force 10000 at 200; hold force for 10"),
+  )
+  outcome = outcome_within(limit, carton, plan)
+  expect outcome.contains(" ending=completed ") and limit - 1.0 <= field(outcome, "peak") <= limit
+}
+
+test "a load that's just over the limit is an overload" {
+  outcome = outcome_within(5000.0, "crate", "ramp force 5002 at 100")
+  expect outcome.contains(" ending=overload ") and 5000.0 < field(outcome, "peak") <= 5002.0
+}
+
+test "a ramp down from a load that's just over the limit, and wasn't quite reached, stays within it" {
+  outcome = outcome_within(1000.0, "single-wall", "ramp force 1000.5 at 100; ramp force 990 at 1")
+  expect outcome.contains(" ending=completed ") and 999.5 <= field(outcome, "peak") <= 1000.0
+}
+
 test "a reset doesn't put the load back on while a slow force ramp is backing off" {
   with_server(() => {
     expect send("a", "carton damp") == "ok"

@@ -121,6 +121,17 @@ pub fn Run.tick(edit self, edit frame: Frame) {
   // An overload ends the test in the tick that it happens.
   claim if frame.is_overloaded and not old frame.is_overloaded { @ending == :overload }
 
+  // Asking for a force that's within the limit never overloads the press, whatever the carton.
+  claim {
+    spec is_within_limit = match old @servo.leg {
+      :ramp_position(_, _) => false
+      :ramp_force(to, _) => to <= frame.limit
+      :hold(mode, _) => mode is :force and old @servo.setpoint <= frame.limit
+    }
+
+    if is_within_limit and not old frame.is_overloaded { not frame.is_overloaded }
+  }
+
   // An overloaded press never builds up a load that it's waiting to put on, so no reset is a jolt.
   claim if frame.is_overloaded and @ending is none and @servo.controls_force() {
     @servo.setpoint <= frame.force + 1

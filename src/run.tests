@@ -138,6 +138,51 @@ test "after an overload, a test may back off but ends when it would push again" 
   expect run.ending == :overload and run.step == 1 and frame.force < 500
 }
 
+type Stiff = Int where 2000 <= it <= carton.max_stiffness
+type Share = units.Percent where 1 <= it <= 95
+
+// Strong enough not to creep to a collapse in the second or so that the steps below take.
+type Sturdy = units.Newtons where 1000 <= it <= 5000
+
+test "a load at the limit is reached, and doesn't overload the press then or afterward" (
+  stiffness: Stiff,
+  buckle: Sturdy,
+  share: Share,
+  creep: carton.Creep,
+) {
+  // Over half of its peak, it has buckled and is being dented.
+  design = Design { slack: 0, stiffness, buckle, dip: 0, peak: buckle * 2, creep }
+  limit = units.Newtons.units(design.peak.units * share.units / 1000)
+  var frame = Frame(design)
+  frame.set_limit(limit)
+  ramp: Leg = :ramp_force(limit, 5000)
+  steps: List<Step> = each(
+    [:once(ramp), :once(:hold(:force, 0.2))],
+    [:cycle(ramp, :ramp_force(limit - 1, 10), 3), :once(ramp), :once(:hold(:position, 0.2))],
+  )
+  run = run_on(edit frame, steps)
+  expect run.ending == :completed and limit - 1 <= run.dips.peak <= limit
+
+  for _ in 0..100 { frame.drive(0) }
+  expect not frame.is_overloaded
+}
+
+type Depth = Mm where 0.1 <= it <= 1
+
+test "a force step that begins with the force right at the limit doesn't pass it" (
+  design: Design,
+  depth: Depth,
+) {
+  var frame = Frame(design)
+  _ = run_on(edit frame, [:once(:ramp_position(design.slack + depth, 600))], threshold: 100)
+  limit = max(frame.force, 1)
+  frame.set_limit(limit)
+  leg: Leg = each(:hold(:force, 1), :ramp_force(limit - 0.001, 0.001))
+  var run = Run(Plan { steps: [:once(leg)] }, frame)
+  while run.ending is none and run.time < 1 { run.tick(edit frame) }
+  expect not frame.is_overloaded
+}
+
 // It relaxes at nearly 55 N/s, which is as fast as any carton does.
 fn overloaded_creeper() -> Frame {
   var frame = Frame(Design { ..creeper, dip: 0 })

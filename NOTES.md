@@ -3,7 +3,6 @@
 ## Open questions
 - **Should a crush that's slower than 1.8 mm/min count strength that creep took earlier?** It doesn't, since at that speed a falling force may only be relaxing. So a single-wall box that's crushed just past its 3000 N peak, held in position for an hour and crushed again at 1 mm/min ends at about 1840 N, and not 2400 N. With `threshold=70` that test never ends in a collapse.
 - **Should relaxing under a very slow position ramp count as a dip?** It does, though a position hold's doesn't. So `ramp force 2900 at 100; ramp position 10.5 at 0.01` ends in a collapse on a `single-wall dip=0` that could still bear 2900 N, and a shorter crawl gives it a buckle. Counting only a carton that gives way would stop that, but then no crush below 1.8 mm/min would collapse.
-- **Should a force ramp be able to go right up to the limit?** On the stiffest cartons, rounding can take the force up to 0.005 N past its target. So `limit 1114.123` and a ramp to that force overload the press on a `crate`.
 - **Should the press refuse a speed that's too high for its carton?** It doesn't, and a stiff, weak carton can then peak between two readings. At 600 mm/min, `mailer stiffness=5000` shows a peak of 600 N, and not 700 N. A weaker one can be crushed flat with no collapse.
 - **Which peak does a dip fall from, if the test bore more earlier on?** It's taken as the force at which that dip began. So a box that's loaded to 4100 N, eased to 4000 N and held there reports a buckle of 4000 N once it bears that again. Whether it has collapsed is still judged against 4100 N.
 - **Has a carton recovered if I lower its load in the middle of a dip, and it bears the lower load?** No. Once it has lost over 1 N, later falls belong to the same dip, and the force has to get back to within 1 N of where that began.
@@ -19,6 +18,7 @@
 8. Reloading a carton shows me its stiffness, whatever load my test began under, and the figure is never steeper than the carton, apart from rounding.
 9. If my carton buckles and then bears its load again, I'm told. Neither my own unloading nor the final collapse is ever called a buckle.
 10. Splitting a force hold in two never changes the curve, the ending or the figures.
+11. Asking for a force that's within my limit never overloads the press.
 
 ## Other rules
 - Anyone who reaches the port may drive the press.
@@ -28,6 +28,7 @@
 - A carton that creeps away faster than the plate comes down has collapsed, once it has lost the threshold.
 - The press starts at the top, with a new single-wall carton and a limit of 10,000 N.
 - It moves and reads its force every 0.01 s, so the force can pass the limit by one tick's travel. That's at most 0.1 mm, or 334 N on the stiffest carton. A force that equals the limit isn't an overload.
+- A force step whose load is within the limit aims no higher than 0.01 N below the limit, and backs off to there if the force is closer. That holds even if the step before asked for more than the limit.
 - Its frame flexes by 1 mm for each 10,000 N, and its sensors have no noise.
 - Setting the limit below the present force is an overload. Raising it doesn't clear one.
 - An overloaded press runs a test that begins by backing off or holding its position. That test ends as `overload` at its first step that would push, which includes a force hold.

@@ -52,7 +52,7 @@ Lengths are in mm, forces in N and times in simulated seconds. The *position* is
 | `samples FROM COUNT` | Gives up to COUNT samples (at most 1000), from number FROM on. |
 | `stop` | Stops the press where it is. |
 | `retract` | Ends any test, and backs off to the top. It's never refused. |
-| `limit NEWTONS` | Sets the force above which the press is overloaded (1 to 10,000). The press has to be idle. |
+| `limit NEWTONS` | Sets the force above which the press is overloaded (1 to 10,000). A force step may ask for the limit itself. The press has to be idle. |
 | `reset` | Clears an overload, once the force is within the limit. |
 
 ### Tests
@@ -88,8 +88,9 @@ Each is a line of `number test step time position deflection force`. Numbers sta
 
 The proofs cover the press, from a parsed command to the figures that it keeps. The numbers are those of the rules in NOTES.md.
 
-**Overload and backing off (1, 2)**
+**Overload and backing off (1, 2, 11)**
 - Once it reads a force over the limit that you set, the press goes no further down until it's reset. A test that overloads the press ends in that same tick.
+- A force ramp, cycle or hold whose load is within the limit never trips the overload, on any carton. That it gets to such a load, and that the press stays within the limit as it stands still afterward, is only tested.
 - The press never refuses to retract, and then rises at full speed until it's at the top or is stopped. An overload never holds back an upward move.
 - While it's overloaded, the load that a test aims for is never over 1 N above the force, so a reset causes no jolt.
 - An idle press that isn't overloaded takes any plan.

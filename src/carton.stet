@@ -53,7 +53,7 @@ data Knot { deflection: Mm, force: Force } where deflection >= 0
 // The curve never turns back, and nowhere rises more steeply than the stiffest carton, at 0.005 N
 // for each nanometre. Only its second rise can be so small that rounding leaves it no width.
 spec fn is_gradual(knots: [Knot; 5]) -> Bool {
-  0 < knots[0].deflection < knots[1].deflection
+  0 < knots[0].deflection <= knots[1].deflection - 0.000004
     and knots[0].force.units <= 5 * knots[0].deflection.units + 4
     and knots[2].force <= knots[1].force
     and knots[4].force <= knots[3].force
@@ -165,7 +165,7 @@ pub fn Carton.force_at(self, deflection: Position) -> Force {
 pub proof fn Carton.has_no_jump(self, deflection: Position) {
   require deflection < units.stroke
 
-  claim @force_at(deflection + Mm.units(1)) <= @force_at(deflection) + 0.02
+  claim @force_at(deflection + Mm.units(1)) <= @force_at(deflection) + 0.01
 
   origin = Knot { deflection: 0, force: 0 }
   origin.line_is_gradual(@knots[0], deflection)
@@ -182,16 +182,31 @@ proof fn Knot.line_is_gradual(self, to: Knot, deflection: Position) {
   claim if @deflection <= deflection < to.deflection {
     spec next_force = if next < to.deflection { @force_toward(to, next) } else { to.force }
     next_force <= @force_toward(to, deflection) + 0.009
+      and if to.deflection - @deflection >= 0.000004 {
+        next_force <= @force_toward(to, deflection) + 0.006
+      }
   }
 
   claim if next == @deflection < to.deflection { @force_toward(to, next) == @force }
+
+  if to.deflection - @deflection >= 0.000004 and @deflection <= deflection {
+    spec width = (to.deflection - @deflection).units
+    rounded_slope_is_gradual((to.force - @force).units, width, (deflection - @deflection).units)
+  }
+}
+
+proof fn rounded_slope_is_gradual(rise: Int, width: Int, along: Int) {
+  require width > 0 and rise <= 6 * width and along >= 0
+
+  claim rise * (along + 1) / width <= rise * along / width + 6
+  claim if along + 1 == width { rise <= rise * along / width + 6 }
 }
 
 // Spends one tick under a plate at this deflection.
 pub fn Carton.bear(edit self, deflection: Position) {
-  // It dents until that spring gives no more than it did, apart from a nanometre and 0.001 N.
+  // It dents until that spring gives no more than it did, apart from a nanometre or 0.001 N.
   claim @elastic_force(deflection)
-    <= (old self).force_at(deflection).units * 1000 + @design.stiffness + 1000
+    <= (old self).force_at(deflection).units * 1000 + max(@design.stiffness, 999)
 
   // It dents no further than that, apart from creep, which is at most 167 nm.
   claim {

@@ -47,10 +47,12 @@ pub type Frame {
         >= @force.units * 1000 - 167 * @carton.design.stiffness
   }
 
-// Whether the carton has dented enough to account for this reading, apart from 3 nm and 0.001 N.
-// That's true of each reading as it's taken, and stays true, since a dent never comes out.
+// Whether the carton has dented enough to account for this reading, apart from a nanometre, and
+// another or 0.001 N. That's true of each reading as it's taken, and stays true, since a dent never
+// comes out.
 pub spec fn Frame.has_borne(self, force: Force, deflection: Mm) -> Bool {
-  @carton.elastic_force(deflection) <= force.units * 1000 + 3 * @carton.design.stiffness + 1000
+  spec nanometre = @carton.design.stiffness
+  @carton.elastic_force(deflection) <= force.units * 1000 + nanometre + max(nanometre, 999)
 }
 
 // Whether the reading is the most that this carton can bear, within 2 nm of this deflection.
@@ -104,7 +106,7 @@ pub fn Frame.drive(edit self, travel: Mm) {
 // up to the crosshead's travel. No carton softens as steeply as the frame is stiff, so there's just
 // one such place.
 fn plate_position(carton: Carton, crosshead: Position) -> Position {
-  claim 0 <= crosshead - flex(carton.force_at(result)) - result <= 0.000002
+  claim 0 <= crosshead - flex(carton.force_at(result)) - result <= 0.000001
 
   var low: Position = 0, high: Position = crosshead
   while low < high {

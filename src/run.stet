@@ -1,6 +1,6 @@
 // One test: it follows a plan's steps a tick at a time, and decides when it's over.
 import ./dips { Dips, Threshold }
-import ./frame { Frame }
+import ./frame { Frame, Limit }
 import ./gauge { Gauge, Reading }
 import ./servo { Leg, Period, Servo }
 import ./units { Mm, Seconds, after_tick, stroke }
@@ -63,11 +63,22 @@ pub spec fn Run.is_following(self, frame: Frame) -> Bool {
     }
 }
 
+// Whether the leg is a force ramp or hold whose load is no more than this.
+spec fn asks_at_most(servo: Servo, limit: Limit) -> Bool {
+  match servo.leg {
+    :ramp_position(_, _) => false
+    :ramp_force(to, _) => to <= limit
+    :hold(mode, _) => mode is :force and servo.setpoint <= limit
+  }
+}
+
 // Whether a tick that took the press from `before` to `after` counts as pushing. `servo` has the
 // tick's leg and setpoint. Under force control, a force that's over 0.003 N above the setpoint
-// sends the crosshead up. A ramp that eases off only pushes if the carton sinks over 1 N below it.
+// sends the crosshead up, as does one within 0.01 N of a limit that the load is within. A ramp that
+// eases off only pushes if the carton sinks over 1 N below it.
 spec fn pushes(servo: Servo, before: Frame, after: Frame) -> Bool {
   goes_up = before.force > servo.setpoint + 0.003
+    or (asks_at_most(servo, before.limit) and before.force > before.limit - 0.01)
   not before.is_overloaded and match servo.leg {
     :ramp_position(to, _) => to > before.position
     :ramp_force(_, _) => not goes_up and (servo.squeezes or after.force < servo.setpoint - 1)
@@ -122,14 +133,8 @@ pub fn Run.tick(edit self, edit frame: Frame) {
   claim if frame.is_overloaded and not old frame.is_overloaded { @ending == :overload }
 
   // Asking for a force that's within the limit never overloads the press, whatever the carton.
-  claim {
-    spec is_within_limit = match old @servo.leg {
-      :ramp_position(_, _) => false
-      :ramp_force(to, _) => to <= frame.limit
-      :hold(mode, _) => mode is :force and old @servo.setpoint <= frame.limit
-    }
-
-    if is_within_limit and not old frame.is_overloaded { not frame.is_overloaded }
+  claim if asks_at_most(old @servo, frame.limit) and not old frame.is_overloaded {
+    not frame.is_overloaded
   }
 
   // An overloaded press never builds up a load that it's waiting to put on, so no reset is a jolt.
@@ -225,7 +230,11 @@ pub fn Run.tick(edit self, edit frame: Frame) {
 
   was_overloaded = frame.is_overloaded
   started_at = frame.position
-  travel = @servo.next_travel(frame.position, frame.force)
+  var travel = @servo.next_travel(frame.position, frame.force)
+  if not was_overloaded {
+    travel = @servo.keep_within(frame.limit, travel, frame.force)
+  }
+
   frame.drive(travel)
   @time = after_tick(@time)
 

@@ -1,7 +1,7 @@
 // The control loop, which works out how far to move the crosshead in each tick of a ramp or a hold.
 // Like a real one, it knows only what the press's sensors read, and nothing about the carton.
 import ./carton
-import ./frame
+import ./frame { Limit }
 import ./units { Force, Mm, MmPerMinute, Newtons, NewtonsPerSecond, Position, Seconds, tick }
 
 pub type Load = Newtons where 0 <= it <= 10_000
@@ -20,9 +20,13 @@ pub type Leg =
 // A force counts as reached this close to its target. Creep keeps it up to 0.6 N short.
 const force_tolerance: Newtons = 1
 
-// The loop assumes the stiffest carton, in series with the frame, so that it never overshoots.
+// The loop assumes the stiffest carton, in series with the frame, so that it only overshoots by
+// rounding.
 const assumed_stiffness =
   (carton.max_stiffness * frame.stiffness).ceil_div(carton.max_stiffness + frame.stiffness)
+
+// The loop aims this far below the limit, so that no rounding can take a reading over it.
+const limit_margin: Newtons = 0.01
 
 pub type Servo {
   pub readonly leg: Leg,
@@ -124,6 +128,15 @@ pub fn Servo.next_travel(edit self, position: Position, force: Force) -> Mm {
       if mode is :force { @travel_to_setpoint(force) } else { 0 }
     }
   }
+}
+
+// Cuts a tick's travel short if it could take the force over a limit that the leg's load is within.
+pub fn Servo.keep_within(self, limit: Limit, travel: Mm, force: Force) -> Mm {
+  load: Force = if @leg is :ramp_force(to, _) { to } else { @setpoint }
+  if not @controls_force() or load > limit { return travel }
+
+  room = limit - limit_margin - force
+  min(travel, Mm.units((room.units * 1000).floor_div(assumed_stiffness)))
 }
 
 // Lets a falling force ramp go on from a force that has got ahead of it. That's for a press that

@@ -1,11 +1,7 @@
 # Notes
 
 ## Open questions
-- **Should a crush that's slower than 1.8 mm/min count strength that creep took earlier?** It doesn't, since at that speed a falling force may only be relaxing. So a single-wall box that's crushed just past its 3000 N peak, held in position for an hour and crushed again at 1 mm/min ends at about 1840 N, and not 2400 N. With `threshold=70` that test never ends in a collapse.
-- **Should relaxing under a very slow position ramp count as a dip?** It does, though a position hold's doesn't. So `ramp force 2900 at 100; ramp position 10.5 at 0.01` ends in a collapse on a `single-wall dip=0` that could still bear 2900 N, and a shorter crawl gives it a buckle. Counting only a carton that gives way would stop that, but then no crush below 1.8 mm/min would collapse.
-- **Should the press refuse a speed that's too high for its carton?** It doesn't, and a stiff, weak carton can then peak between two readings. At 600 mm/min, `mailer stiffness=5000` shows a peak of 600 N, and not 700 N. A weaker one can be crushed flat with no collapse.
-- **Which peak does a dip fall from, if the test bore more earlier on?** It's taken as the force at which that dip began. So a box that's loaded to 4100 N, eased to 4000 N and held there reports a buckle of 4000 N once it bears that again. Whether it has collapsed is still judged against 4100 N.
-- **Has a carton recovered if I lower its load in the middle of a dip, and it bears the lower load?** No. Once it has lost over 1 N, later falls belong to the same dip, and the force has to get back to within 1 N of where that began.
+None.
 
 ## Rules that must always hold
 1. Once the force is over the limit, the press goes no further down until I reset it.
@@ -38,6 +34,8 @@
 - The press pushes in a position ramp that goes down, and in a force hold or a rising force ramp unless the crosshead is going up. A falling force ramp only pushes once the carton has sunk over 1 N below it. An overloaded press never pushes.
 - The press unloads in a position ramp that goes up, and all through a falling force ramp, even one that follows a creeping carton down.
 - Creep keeps a controlled force up to 0.6 N short of its load. So if a push ends within 1 N of its load and of its own highest force, what it lost doesn't count toward a dip.
+- A dip falls from the force at which it began, even if the test bore more earlier on. So a box that's loaded to 4100 N, eased to 4000 N and held there reports a buckle of 4000 N. Whether it has collapsed is still judged against 4100 N.
+- Bearing a load that I lowered in the middle of a dip isn't a recovery. Once the carton has lost over 1 N, later falls belong to the same dip, and the force has to get back to within 1 N of where that began.
 - A dip that's interrupted is won back as the force returns to where it began, even if that's below the test's peak.
 - A dip is reported as a buckle if it was at least 1% of the test's peak deep, and the force then rose back to within 1 N of the peak that it fell from, in any kind of step. A dip of 1 N or less has to pass the peak. One that's still there when the test ends isn't a buckle.
 - Stiffness is measured over every rise of at least 20 N in the test's own curve, even one below its starting load or an earlier peak. Unloading gives none, and smaller rises don't add up across it. They do across a hold.

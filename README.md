@@ -84,6 +84,14 @@ Each is a line of `number test step time position deflection force`. Numbers sta
 | `crate`, which overloads the press | 0.5 | 5000 | 18,000 | 0 | 20,000 | 0 |
 | Allowed | 0–20 | 10–5000 | 100–20,000 | 0–75 | 100–20,000 | 0–1 |
 
+## Where a result can mislead you
+
+The press only knows a carton by its curve, so the speed that you choose matters in three ways.
+
+- **A slow crush doesn't count strength that creep took earlier.** Below 1.8 mm/min, the press can't tell a weakened carton from one that's relaxing, so it calls the collapse late or never. A single-wall box that's crushed just past its 3000 N peak, held in position for an hour and crushed again at 1 mm/min ends at about 1840 N, and not 2400 N. *After a long hold, crush at 1.8 mm/min or more.*
+- **A very slow position ramp can call a sound carton buckled or collapsed.** Any force that's lost while the crosshead comes down is a dip, even if the carton is only relaxing. So `ramp force 2900 at 100; ramp position 10.5 at 0.01` ends in a collapse on a `single-wall dip=0` that could still bear 2900 N. *Ramp down at 1.8 mm/min or more, and to watch a carton relax, use `hold position`.*
+- **A fast crush can miss the peak of a stiff, weak carton.** The press reads its force every 0.01 s and refuses no speed for that, so the peak can fall between two readings. At 600 mm/min, `mailer stiffness=5000` shows 600 N, and not 700 N, and a weaker one can be crushed flat with no collapse. A fast force ramp can miss it too. *If the peak comes within a few readings of first touching the carton, crush a new one more slowly.* At 12.7 mm/min, the force rises by only about 7 N between readings, even on the stiffest.
+
 ## What's proved
 
 The proofs cover the press, from a parsed command to the figures that it keeps. The numbers are those of the rules in NOTES.md.
@@ -103,7 +111,7 @@ The proofs cover the press, from a parsed command to the figures that it keeps. 
 - All the force that's lost in a push counts, and is carried over to the next, apart from up to 1 N if the push ends on its load. Of a dip that was over 1 N, at most 1 N is left once the force is back where it began.
 - A test ends in the tick that its dip reaches the threshold, or that its carton gives way that far below the peak. The crosshead then stays where it is until the next test or retraction, and the result doesn't change.
 
-A dip is what the load cell shows in a push, so it includes a sound carton's relaxing under a very slow one. Strength that creep takes under a lighter load, or while the press stands still, only counts once the carton gives way. So a slower crush can miss it (see NOTES.md).
+A dip is what the load cell shows in a push, so it includes a sound carton's relaxing under a very slow one. Strength that creep takes under a lighter load, or while the press stands still, only counts once the carton gives way. So a slower crush can miss it, as described above.
 
 **Ramps and holds (10)**
 - A test only moves on from a ramp when it's at the target position, or within 1 N of the target force.

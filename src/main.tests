@@ -215,6 +215,28 @@ test "a carton that gives way under a lighter load has lost its strength since t
   })
 }
 
+test "README.md's slow crush collapses late, and on time at 1.8 mm/min" {
+  (speed, left) = each((1.0, 1836.0), (1.8, 2400.0))
+  with_server(speed: 1000, scenario: () => {
+    crept = "ramp position 12 at 60; hold position for 3600"
+    outcome = outcome_of("interval=3600 {crept}; ramp position 50 at {speed}")
+    expect outcome.contains(" ending=collapse step=3 ")
+    expect (last_sampled_force() - left).abs() <= 1.0
+  })
+}
+
+test "README.md's crawl calls a sound carton collapsed, but not at 1.8 mm/min" {
+  (speed, ending) = each((0.01, "collapse"), (1.8, "completed"))
+  plan = "ramp force 2900 at 100; ramp position 10.5 at {speed}"
+  expect outcome_on("single-wall dip=0", [plan]).contains(" ending={ending} step=2 ")
+}
+
+test "README.md's fast crush misses the peak, but not at 12.7 mm/min" {
+  (speed, peak) = each((600.0, 600.0), (12.7, 697.7))
+  outcome = outcome_on("mailer stiffness=5000", ["ramp position 50 at {speed}"])
+  expect outcome.contains(" ending=collapse ") and has_force(outcome, "peak", peak)
+}
+
 test "a crushed carton stays crushed until it's replaced" {
   with_server(() => {
     _ = outcome_of("ramp position 50 at 600")

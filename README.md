@@ -115,7 +115,7 @@ A dip is what the load cell shows in a push, so it includes a sound carton's rel
 
 **Ramps and holds (10)**
 - A test only moves on from a ramp when it's at the target position, or within 1 N of the target force.
-- From start to end, a force hold aims for the load of the force step before it. If it opens a test or follows a position step, it aims for the force that it began with. That a split hold then gives the same curve and result is only tested.
+- From start to end, a force hold's load is that of the force step before it. If it opens a test or follows a position step, its load is the force that it began with. That the press then keeps to that load, and that a split hold gives the same curve and result, is only tested.
 
 **Samples (5)**
 - A test takes one sample at each interval and one when it ends by itself, with that tick's readings. Nothing else adds one.

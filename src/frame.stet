@@ -110,8 +110,10 @@ fn plate_position(carton: Carton, crosshead: Position) -> Position {
 
   var low: Position = 0, high: Position = crosshead
   while low < high {
-    // The plate can be at `low`, and can't be just past `high`.
+    // The plate can be at `low`.
     invariant low <= high <= crosshead and low + flex(carton.force_at(low)) <= crosshead
+
+    // It can't be just past `high`.
     invariant if high < crosshead {
       high + Mm.units(1) + flex(carton.force_at(high + Mm.units(1))) > crosshead
     }

@@ -24,7 +24,7 @@ None.
 - A carton that creeps away faster than the plate comes down has collapsed, once it has lost the threshold.
 - The press starts at the top, with a new single-wall carton and a limit of 10,000 N.
 - It moves and reads its force every 0.01 s, so the force can pass the limit by one tick's travel. That's at most 0.1 mm, or 334 N on the stiffest carton. A force that equals the limit isn't an overload.
-- A force step whose load is within the limit aims no higher than 0.01 N below the limit, and backs off to there if the force is closer. That holds even if the step before asked for more than the limit.
+- A force step whose load is within the limit aims no higher than 0.01 N below the limit, and backs off to there if the force is closer. That holds even if the step before asked for more than the limit. Position steps keep no such margin, and rounding can add 0.001 N under a crosshead that stands still.
 - Its frame flexes by 1 mm for each 10,000 N, and its sensors have no noise.
 - Setting the limit below the present force is an overload. Raising it doesn't clear one.
 - An overloaded press runs a test that begins by backing off or holding its position. That test ends as `overload` at its first step that would push, which includes a force hold.

@@ -15,6 +15,8 @@ None.
 9. If my carton buckles and then bears its load again, I'm told. Neither my own unloading nor the final collapse is ever called a buckle.
 10. Splitting a force hold in two never changes the curve, the ending or the figures.
 11. Asking for a force that's within my limit never overloads the press.
+12. A stack's bottom load, times my factor, is never more than each counted specimen has really borne.
+13. A test only counts for the carton that it was run on, and a collapsed specimen's strength never changes.
 
 ## Other rules
 - Anyone who reaches the port may drive the press.
@@ -41,3 +43,10 @@ None.
 - Stiffness is measured over every rise of at least 20 N in the test's own curve, even one below its starting load or an earlier peak. Unloading gives none, and smaller rises don't add up across it. They do across a hold.
 - Samples are only taken during a test: at each interval, and in the tick that it ends by itself. `stop` and `retract` add none.
 - Creep goes with the fourth power of the load. A collapsed carton still bears a fifth of its `peak`, so a threshold over 80% is seldom reached.
+- A test's peak counts for its specimen in the tick that the test ends, or at the `stop` or `retract` that ends it. One that ends before it touches the carton gives a strength of 0 N, and so a stack of one box.
+- Rule 12 is about the exact load. The `load` that's shown is rounded, so it can be up to 0.0005 N more.
+- A lot that's forgotten and then begun again is a new lot. It's listed last, and counts from 1.
+- An excluded specimen keeps its number, and still takes up room in its lot.
+- If `carton` is given `lot=` twice, the last one counts, as with its other properties. `stack` takes each of its settings just once, and anything else is `syntax`.
+- If a line for `exclude`, `include` or `stack` has both kinds of mistake, it's `syntax` and not `range`. `carton` reports its first mistake.
+- In any command, a number with too many decimals is `syntax`, and so is one that's too long to read at all, such as 1e99.

@@ -1,0 +1,38 @@
+// One carton of a lot, and what the tests that have ended on it say of its strength.
+import ./units { Force, Mm }
+
+// The highest force of a test, and the carton's deflection at that force.
+pub data Peak { test: Size, force: Force, deflection: Mm }
+
+pub type State = untested | unbroken | collapsed
+
+pub type Specimen {
+  // The peak that gives the specimen its strength.
+  pub readonly best: Peak? = none,
+  pub readonly has_collapsed: Bool = false,
+}
+  claim if @has_collapsed { @best is not none }
+
+  // A collapsed specimen's strength never changes.
+  claim every method {
+    if old @has_collapsed { @has_collapsed and @best == old @best }
+  }
+
+pub fn Specimen.new() -> Specimen { Specimen {} }
+
+pub fn Specimen.state(self) -> State {
+  if @has_collapsed { :collapsed } else if @best is none { :untested } else { :unbroken }
+}
+
+// Counts a test that has ended.
+pub fn Specimen.record(edit self, peak: Peak, is_collapse: Bool) {
+  // Up to and including its first collapse, it keeps the highest peak, and the earliest on a tie.
+  claim if not old @has_collapsed {
+    @has_collapsed == is_collapse
+      and @best == if old @best is some(best) and best.force >= peak.force { best } else { peak }
+  }
+
+  if @has_collapsed { return }
+  if @best?.force is not some(strength) or peak.force > strength { @best = peak }
+  @has_collapsed = is_collapse
+}

@@ -2,20 +2,13 @@
 import shared_state { SharedState, Visitor }
 import ./carton { Design }
 import ./frame { Frame, Limit, max_travel }
+import ./refusal { Refusal }
 import ./run { Plan, Run }
 import ./samples { Buffer, Capacity, Sample }
 
 pub shared port Bench = SharedState<Press>
 
 pub type Activity = idle | testing | retracting
-
-pub table Refusal | reason: Str {
-  busy            | "wait for the press, or stop it"
-  overload        | "back off until the force is within the limit, and then reset"
-  not_raised      | "retract the press before changing the carton"
-  no_test         | "no test has been run"
-  too_early       | "that is past the next sample to be taken"
-}
 
 pub type Press {
   pub readonly frame: Frame,

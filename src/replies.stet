@@ -1,6 +1,7 @@
 // The text of each reply.
-import ./press { Press, Refusal }
+import ./press { Press }
 import ./protocol { BadLine }
+import ./refusal { Refusal }
 import ./run { Run }
 import ./samples { Page }
 

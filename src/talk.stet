@@ -4,8 +4,9 @@ import shared_state
 import tasks
 import server/listener
 import ./pace
-import ./press { Bench, Refusal }
+import ./press { Bench }
 import ./protocol { Command }
+import ./refusal { Refusal }
 import ./replies
 
 const max_line_size = 16 << 10

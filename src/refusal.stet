@@ -1,0 +1,9 @@
+// Why a command that was well formed couldn't be carried out.
+
+pub table Refusal | reason: Str {
+  busy            | "wait for the press, or stop it"
+  overload        | "back off until the force is within the limit, and then reset"
+  not_raised      | "retract the press before changing the carton"
+  no_test         | "no test has been run"
+  too_early       | "that is past the next sample to be taken"
+}

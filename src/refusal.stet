@@ -6,4 +6,6 @@ pub table Refusal | reason: Str {
   not_raised      | "retract the press before changing the carton"
   no_test         | "no test has been run"
   too_early       | "that is past the next sample to be taken"
+  no_lot          | "there is no lot with that name"
+  no_room         | "there is room for 100 lots of 100 specimens"
 }

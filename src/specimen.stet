@@ -24,13 +24,16 @@ pub fn Specimen.state(self) -> State {
   if @has_collapsed { :collapsed } else if @best is none { :untested } else { :unbroken }
 }
 
+// Up to and including its first collapse, it keeps the highest peak, and the earliest on a tie.
+pub spec fn Specimen.after(self, peak: Peak, is_collapse: Bool) -> Specimen {
+  if @has_collapsed { return self }
+  best = if @best is some(earlier) and earlier.force >= peak.force { earlier } else { peak }
+  Specimen { best, has_collapsed: is_collapse }
+}
+
 // Counts a test that has ended.
 pub fn Specimen.record(edit self, peak: Peak, is_collapse: Bool) {
-  // Up to and including its first collapse, it keeps the highest peak, and the earliest on a tie.
-  claim if not old @has_collapsed {
-    @has_collapsed == is_collapse
-      and @best == if old @best is some(best) and best.force >= peak.force { best } else { peak }
-  }
+  claim self == (old self).after(peak, is_collapse)
 
   if @has_collapsed { return }
   if @best?.force is not some(strength) or peak.force > strength { @best = peak }

@@ -1,0 +1,91 @@
+// The lots of specimens, and which specimen is in the press. A test can only count for that one.
+import shared_state { Table, Visitor }
+import ./refusal { Refusal }
+import ./specimen { Peak, Specimen }
+
+const max_lots = 100
+const max_specimens = 100
+
+const name_chars = ascii_set_where(c => c is 'a'..='z' | 'A'..='Z' | '0'..='9' | '-' | '_')
+
+pub type LotName = Text where 1 <= it.size <= 32 and it.bytes.all(byte => name_chars.has(byte))
+
+// Specimens count from 1.
+pub type Number = Int where 1 <= it <= max_specimens
+
+pub data Label { lot: LotName, number: Number }
+
+pub type Specimens = List<Specimen> where it.size <= max_specimens
+
+// `serial` is how many lots were created before this one, including any that have been forgotten.
+data Lot { serial: Size, specimens: Specimens = [] }
+
+pub type Lots {
+  // The press is copied at each change, a hundred times a second, but a table's rows aren't.
+  by_name: Table<Text, Lot> = Table(),
+  created: Size = 0,
+
+  // This is none if the carton in the press belongs to no lot.
+  pub readonly in_press: Label? = none,
+}
+  claim if @in_press is some(label) { @specimen(label) is not none }
+
+pub spec fn Lots.specimen(self, label: Label) -> Specimen? {
+  (try @by_name.get(label.lot)).specimens.get(label.number - 1)
+}
+
+pub fn Lots.new() -> Lots { Lots {} }
+
+pub fn Lots.visit_tables(edit self, edit visitor: Visitor) { @by_name.visit(edit visitor) }
+
+// Oldest first.
+pub fn Lots.names(self) -> List<Text> {
+  @by_name.keys().sorted_by(name => @by_name.at(name).serial)
+}
+
+pub fn Lots.specimens(self, name: Str) -> read Specimens {
+  (@by_name.get(name) else fail Refusal.no_lot).specimens
+}
+
+// Takes note of a new carton in the press, which becomes its lot's next specimen.
+pub fn Lots.put_in(edit self, lot: LotName?) {
+  claim if fails { identical(self, old self) }
+
+  // No other specimen changes, and the new one has borne nothing.
+  claim if succeeds {
+    @in_press?.lot == lot and every label: Label {
+      if label == @in_press {
+        (old self).specimen(label) is none and @specimen(label) == Specimen()
+      } else {
+        @specimen(label) == (old self).specimen(label)
+      }
+    }
+  }
+
+  name = lot else {
+    @in_press = none
+    return
+  }
+
+  number = Number.of((@by_name.get(name)?.specimens.size else 0) + 1) else fail Refusal.no_room
+  if not @by_name.has(name) {
+    if @by_name.size() >= max_lots { fail Refusal.no_room }
+    @by_name.put(name, Lot { serial: @created })
+    @created += 1
+  }
+
+  @by_name.at_to_edit(name).specimens.push(Specimen())
+  @in_press = Label { lot: name, number }
+}
+
+// Counts a test that has just ended, for the specimen that's in the press.
+pub fn Lots.record(edit self, peak: Peak, is_collapse: Bool) {
+  claim @in_press == old @in_press
+  claim every label: Label {
+    spec was = (old self).specimen(label)
+    @specimen(label) == if label == @in_press { was?.after(peak, is_collapse) } else { was }
+  }
+
+  label = @in_press else return
+  @by_name.at_to_edit(label.lot).specimens[label.number - 1].record(peak, is_collapse)
+}

@@ -1,0 +1,39 @@
+const peak: Peak = Peak { test: 1, force: 500, deflection: 3 }
+
+fn Lots.states(self, name: Str) -> List<specimen.State> { @specimens(name).map(Specimen.state) }
+
+test "each lot counts its specimens from 1, and lots are listed oldest first" {
+  var lots = Lots()
+  joins: List<(LotName, Int)> = [("b", 1), ("a", 1), ("b", 2), ("B", 1)]
+  for (name, number) in joins {
+    lots.put_in(name)
+    expect lots.in_press?.number == number
+  }
+
+  expect lots.names() == ["b", "a", "B"]
+  expect lots.specimens("A") fails :no_lot
+}
+
+test "a test only counts for the specimen in the press" {
+  var lots = Lots()
+  lots.put_in("a")
+  lots.put_in("a")
+  lots.record(peak, is_collapse: false)
+  lots.put_in(none)
+  lots.record(peak, is_collapse: true)
+  expect lots.states("a") == [:untested, :unbroken]
+}
+
+test "there's room for 100 lots of 100, and a carton that doesn't fit leaves the last one in" {
+  var lots = Lots()
+  for lot in 1..=100 {
+    for _ in 0..100 { lots.put_in(LotName("{lot}")) }
+  }
+
+  expect lots.put_in(each("1", "100", "101")) fails :no_room
+  expect lots.in_press == Label { lot: "100", number: 100 }
+  expect lots.names() == List.filled_by(100, index => "{index + 1}")
+
+  lots.put_in(none)
+  expect lots.in_press is none
+}

@@ -476,3 +476,65 @@ test "a shutdown answers a client that's waiting" {
     expect reply.starts_with("ok state=testing ")
   })
 }
+
+// ## Lots
+
+// Backs the press off and sends `carton`, whose reply it returns.
+fn put_in(carton: Str) -> Text {
+  expect send("a", "retract") == "ok"
+  expect send("a", "wait 30").starts_with("ok state=idle ")
+  expect send("a", "reset") == "ok"
+  send("a", "carton {carton}")
+}
+
+fn crush() -> Text { outcome_of("ramp position 50 at 12.7") }
+
+fn specimen_line(lot: Str, number: Size) -> Text { send("a", "specimens {lot}").lines()[number] }
+
+test "a test counts for its specimen, however it ends" {
+  (plan, ending, state) = each(
+    ("ramp position 4 at 600", "completed", "unbroken"),
+    ("ramp position 50 at 600", "collapse", "collapsed"),
+    ("ramp position 50 at 600", "overload", "unbroken"),
+    ("ramp force 5000 at 5000", "end_of_stroke", "unbroken"),
+  )
+  with_server(speed: 1000, scenario: () => {
+    if ending == "overload" { expect send("a", "limit 1000") == "ok" }
+    soft = if ending == "end_of_stroke" { "stiffness=10" } else { "" }
+    expect put_in("single-wall lot=A {soft}") == "ok specimen=1"
+    outcome = outcome_of(plan)
+    expect outcome.contains(" ending={ending} ")
+
+    peak = field(outcome, "peak").to_fixed(3)
+    deflection = field(outcome, "peak_deflection").to_fixed(6)
+    expect send("b", "specimens A").lines() == ["ok count=1", "1 {state} 1 {peak} {deflection}"]
+  })
+}
+
+test "a test only counts once another client has stopped it or backed the press off" {
+  with_server(() => {
+    expect put_in("crate slack=0 lot=A") == "ok specimen=1"
+    _ = send("a", "run ramp position 0.6 at 60; hold position for 1000")
+    wait(1s)
+    expect specimen_line("A", 1) == "1 untested none none none"
+    expect send("b", each("stop", "retract")) == "ok"
+    expect specimen_line("A", 1) == "1 unbroken 1 2000.000 0.400000"
+  })
+}
+
+test "stopping an idle press doesn't count the last carton's test for the new one" {
+  with_server(speed: 1000, scenario: () => {
+    expect crush().contains(" ending=collapse ")
+    expect put_in("mailer lot=A") == "ok specimen=1"
+    expect send("a", each("stop", "retract")) == "ok"
+    expect specimen_line("A", 1) == "1 untested none none none"
+  })
+}
+
+test "clients that put in cartons at once each get a specimen of their own" {
+  with_server(() => {
+    replies = simulate(only: [], () => tasks.map_index(3, i => send("{i}", "carton mailer lot=A")))
+    expect replies.sorted() == ["ok specimen=1", "ok specimen=2", "ok specimen=3"]
+    expect send("a", "lots").lines() == ["ok count=1", "A"]
+  })
+}

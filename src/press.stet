@@ -2,9 +2,11 @@
 import shared_state { SharedState, Visitor }
 import ./carton { Design }
 import ./frame { Frame, Limit, max_travel }
+import ./lots { LotName, Lots }
 import ./refusal { Refusal }
 import ./run { Plan, Run }
 import ./samples { Buffer, Capacity, Sample }
+import ./specimen { Peak }
 
 pub shared port Bench = SharedState<Press>
 
@@ -13,6 +15,7 @@ pub type Activity = idle | testing | retracting
 pub type Press {
   pub readonly frame: Frame,
   pub readonly samples: Buffer,
+  pub readonly lots: Lots = Lots(),
   pub readonly test_count: Size = 0,
 
   // The test that's running, or else the last one.
@@ -65,7 +68,10 @@ pub fn Press.new(capacity: Capacity) -> Press {
   Press { frame: Frame(carton.single_wall), samples: Buffer(capacity) }
 }
 
-fn Press.visit_tables(edit self, edit visitor: Visitor) { @samples.visit_tables(edit visitor) }
+fn Press.visit_tables(edit self, edit visitor: Visitor) {
+  @samples.visit_tables(edit visitor)
+  @lots.visit_tables(edit visitor)
+}
 
 pub fn bench(capacity: Capacity) -> SharedState<Press> {
   shared_state.new(Press(capacity), Press.visit_tables)
@@ -131,12 +137,21 @@ pub fn Press.tick(edit self) {
         force: @frame.force,
       })
     }
+
+    if run.ending is not none { record_test(edit @lots, @test_count, run) }
   } else if @is_retracting {
     @frame.drive(-max_travel)
     @is_retracting = @frame.position > 0
   } else {
     @frame.drive(0)  // The carton goes on creeping under an idle press.
   }
+}
+
+// Call this just once, as the test ends. The press keeps the run after its carton has been
+// replaced.
+fn record_test(edit lots: Lots, test: Size, run: Run) {
+  peak = Peak { test, force: run.dips.peak, deflection: run.peak_deflection }
+  lots.record(peak, is_collapse: run.ending == :collapse)
 }
 
 fn Press.check_idle(self) {
@@ -171,7 +186,11 @@ pub fn Press.start(edit self, take plan: Plan) {
 pub fn Press.stop(edit self) {
   claim @activity() is :idle and @frame.position == old @frame.position
 
-  if edit @run is some(run) { run.stop() }
+  if edit @run is some(run) and run.ending is none {
+    run.stop()
+    record_test(edit @lots, @test_count, run)
+  }
+
   @is_retracting = false
 }
 
@@ -196,8 +215,11 @@ pub fn Press.set_limit(edit self, limit: Limit) {
   @frame.set_limit(limit)
 }
 
-pub fn Press.load(edit self, design: Design) {
+pub fn Press.load(edit self, design: Design, lot: LotName? = none) {
+  claim if fails { identical(self, old self) }
+
   @check_idle()
   if @frame.position > 0 { fail Refusal.not_raised }
+  @lots.put_in(lot)
   @frame.load(design)
 }

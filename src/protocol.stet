@@ -2,6 +2,7 @@
 import ./carton { Creep, Design, Dip, Slack, Strength, WallStiffness }
 import ./dips { Threshold }
 import ./frame { Limit }
+import ./lots { LotName }
 import ./run { Plan, Repeats, Settings, Step }
 import ./samples { PageSize }
 import ./servo { Leg, Load, LoadRate, Mode, Period, Speed }
@@ -17,7 +18,9 @@ pub type Command =
   | retract
   | reset
   | limit(Limit)
-  | carton(Design)
+  | carton(Design, LotName?)
+  | lots
+  | specimens(LotName)
 
 // `:unknown` is a line that doesn't begin with a command. The others say what was expected.
 pub type BadLine = unknown | syntax(Text) | range(Text)
@@ -51,7 +54,9 @@ pub fn parse(line: [u8]) -> Command {
       [force] = words else fail BadLine.syntax("limit NEWTONS")
       :limit(Limit.of(decimal<Newtons>(force)) else fail BadLine.range("a limit is 1 to 10000 N"))
     }
-    "carton" => :carton(parse_design(words))
+    "carton" => parse_carton(words)
+    "lots" => without_arguments(:lots, words)
+    "specimens" => :specimens(parse_lot_alone(name, words))
     else => fail BadLine.unknown
   }
 }
@@ -127,11 +132,12 @@ fn parse_period(word: Str) -> Period {
 
 // ## Cartons
 
-// Reads a preset's name, and then any changes to it.
-fn parse_design(words: [Str]) -> Design {
+// Reads a preset's name, and then any changes to it and any lot.
+fn parse_carton(words: [Str]) -> Command {
   preset = words.first() else fail BadLine.syntax("carton NAME")
   var design = carton.preset(preset)
     else fail BadLine.syntax("mailer, single-wall, double-wall, damp or crate")
+  var lot: LotName? = none
   for word in words[1..] {
     match word.cut('=') {
       ("slack", some(value)) => {
@@ -151,15 +157,27 @@ fn parse_design(words: [Str]) -> Design {
         design.creep =
           Creep.of(decimal<MmPerMinute>(value)) else fail BadLine.range("creep is 0 to 1 mm/min")
       }
-      else => fail BadLine.syntax("slack=, stiffness=, buckle=, dip=, peak= or creep=")
+      ("lot", some(value)) => lot = parse_lot(value)
+      else => fail BadLine.syntax("slack=, stiffness=, buckle=, dip=, peak=, creep= or lot=")
     }
   }
 
-  design
+  :carton(design, lot)
 }
 
 fn parse_strength(word: Str) -> Strength {
   Strength.of(decimal<Newtons>(word)) else fail BadLine.range("a strength is 100 to 20000 N")
+}
+
+// ## Lots
+
+fn parse_lot_alone(command: Str, words: [Str]) -> LotName {
+  [lot] = words else fail BadLine.syntax("{command} LOT")
+  parse_lot(lot)
+}
+
+fn parse_lot(word: Str) -> LotName {
+  LotName.of(word) else fail BadLine.syntax("a lot's name of 1 to 32 letters, digits, - or _")
 }
 
 // ## Numbers

@@ -10,9 +10,23 @@ test "a plan has settings, and then steps" {
 }
 
 test "a carton is a preset with changes" {
-  expect parse("carton single-wall") == :carton(carton.single_wall)
-  expect parse("carton damp slack=1.5 stiffness=20 buckle=300 dip=4 peak=500 creep=0.6")
-    == :carton(Design { slack: 1.5, stiffness: 20, buckle: 300, dip: 4, peak: 500, creep: 0.6 })
+  expect parse("carton single-wall") == :carton(carton.single_wall, none)
+  expect parse("carton damp slack=1.5 stiffness=20 buckle=300 dip=4 peak=500 creep=0.6") == :carton(
+    Design { slack: 1.5, stiffness: 20, buckle: 300, dip: 4, peak: 500, creep: 0.6 },
+    none,
+  )
+}
+
+test "a lot's name is 1 to 32 ASCII letters, digits, - or _" {
+  name: LotName = each("A", "7", "az-AZ_09", "abcdefghijklmnopqrstuvwxyz012345")
+  expect parse("carton single-wall lot={name} dip=8") == :carton(carton.single_wall, name)
+  expect parse("specimens {name}") == :specimens(name)
+}
+
+test "any other name is refused" {
+  start: Str = each("carton mailer lot=", "specimens ")
+  name: Str = each("", "a.b", "a b", "a=b", "é", "abcdefghijklmnopqrstuvwxyz0123456")
+  expect parse("{start}{name}") fails :syntax(_)
 }
 
 test "a number that's out of range is refused" {
@@ -55,6 +69,8 @@ test "a malformed command is refused whole" {
     "carton",
     "carton teapot",
     "carton damp peak",
+    "carton damp lot",
+    "lots A",
   )
   expect parse(line) fails :syntax(_)
 }

@@ -1,4 +1,5 @@
 // The text of each reply.
+import ./lots { Label, Specimens }
 import ./press { Press }
 import ./protocol { BadLine }
 import ./refusal { Refusal }
@@ -29,6 +30,29 @@ pub fn page(page: Page) -> Text {
   for offset, sample in page.samples {
     text.add("{page.first + offset} {sample.test} {sample.step} {sample.time}")
     text.add(" {sample.position} {sample.deflection} {sample.force}\n")
+  }
+
+  text
+}
+
+pub fn carton(label: Label?) -> Text {
+  if label is some(joined) { "ok specimen={joined.number}\n" } else { "ok\n" }
+}
+
+pub fn lots(names: [Text]) -> Text {
+  var text = "ok count={names.size}\n"
+  for name in names { text.add("{name}\n") }
+  text
+}
+
+pub fn specimens(lot: Specimens) -> Text {
+  var text = "ok count={lot.size}\n"
+  for index, specimen in lot {
+    text.add("{index + 1} {specimen.state().name} ")
+    text.add(match specimen.best {
+      some(peak) => "{peak.test} {peak.force} {peak.deflection}\n"
+      none => "none none none\n"
+    })
   }
 
   text

@@ -3,6 +3,7 @@ import net
 import shared_state
 import tasks
 import server/listener
+import ./lots { Specimens }
 import ./pace
 import ./press { Bench }
 import ./protocol { Command }
@@ -57,13 +58,22 @@ fn carry_out(edit connection: listener.Connection, command: Command) -> Text {
     :retract => shared_state.change(Bench, (press, _) => press.retract())
     :reset => shared_state.change(Bench, (press, _) => press.reset())
     :limit(limit) => shared_state.change(Bench, (press, _) => press.set_limit(limit))
-    :carton(design) => shared_state.change(Bench, (press, _) => press.load(design))
+    :carton(design, lot) => return shared_state.change(Bench, (press, _) => {
+      press.load(design, lot)
+      replies.carton(press.lots.in_press)
+    })
+    :lots => return shared_state.read(Bench, press => replies.lots(press.lots.names()))
+    :specimens(lot) => return read_lot(lot, replies.specimens)
   }
 
   "ok\n"
 }
 
 fn status() -> Text { shared_state.read(Bench, press => replies.status(press)) }
+
+fn read_lot<E>(name: Str, reply: pure fn(Specimens) -> Text fails E) -> Text {
+  shared_state.read(Bench, press => reply(press.lots.specimens(name)))
+}
 
 // Waits until the press has finished what it's doing, even if another client then starts a test.
 fn wait_for_press(edit connection: listener.Connection, timeout: Duration) {

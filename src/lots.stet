@@ -89,3 +89,33 @@ pub fn Lots.record(edit self, peak: Peak, is_collapse: Bool) {
   label = @in_press else return
   @by_name.at_to_edit(label.lot).specimens[label.number - 1].record(peak, is_collapse)
 }
+
+pub fn Lots.set_excluded(edit self, label: Label, is_excluded: Bool) {
+  // It marks that one specimen, and changes nothing that any test has found.
+  claim succeeds == ((old self).specimen(label) is not none)
+  claim @in_press == old @in_press
+  claim every other: Label {
+    other == label or @specimen(other) == (old self).specimen(other)
+  }
+
+  claim if (old self).specimen(label) is some(was) {
+    @specimen(label) is some(now)
+      and now.is_excluded == is_excluded
+      and now.best == was.best
+      and now.has_collapsed == was.has_collapsed
+  }
+
+  if label.number > @specimens(label.lot).size { fail Refusal.no_specimen }
+  @by_name.at_to_edit(label.lot).specimens[label.number - 1].set_excluded(is_excluded)
+}
+
+pub fn Lots.forget(edit self, name: Str) {
+  claim @in_press == if old @in_press?.lot == name { none } else { old @in_press }
+  claim every label: Label {
+    @specimen(label) == if label.lot == name { none } else { (old self).specimen(label) }
+  }
+
+  if not @by_name.has(name) { fail Refusal.no_lot }
+  @by_name.remove(name)
+  if @in_press?.lot == name { @in_press = none }
+}

@@ -37,3 +37,22 @@ test "there's room for 100 lots of 100, and a carton that doesn't fit leaves the
   lots.put_in(none)
   expect lots.in_press is none
 }
+
+test "forgetting a lot leaves another lot's specimen in the press" {
+  var lots = Lots()
+  lots.put_in("a")
+  lots.put_in("b")
+  lots.forget("a")
+  lots.record(peak, is_collapse: true)
+  expect lots.states("b") == [:collapsed]
+  expect lots.forget("a") fails :no_lot
+}
+
+test "a forgotten lot makes room, and begins again as the newest" {
+  var lots = Lots()
+  for lot in 1..=100 { lots.put_in(LotName("{lot}")) }
+  lots.forget("1")
+  lots.put_in("1")
+  expect lots.names().last() == "1" and lots.states("1") == [:untested]
+  expect lots.put_in("101") fails :no_room
+}

@@ -538,3 +538,29 @@ test "clients that put in cartons at once each get a specimen of their own" {
     expect send("a", "lots").lines() == ["ok count=1", "A"]
   })
 }
+
+test "excluding and including can be repeated, and need a lot and a specimen that exist" {
+  with_server(() => {
+    expect put_in("mailer lot=A") == "ok specimen=1"
+    for (command, state) in [("exclude", "excluded"), ("include", "untested")] {
+      for _ in 0..2 {
+        expect send("a", "{command} A 1") == "ok"
+        expect specimen_line("A", 1) == "1 {state} none none none"
+      }
+
+      expect send("a", "{command} B 2").starts_with("error no_lot: ")
+      expect send("a", "{command} A 2").starts_with("error no_specimen: ")
+    }
+  })
+}
+
+test "a test goes on when its lot is forgotten, and counts for nothing" {
+  with_server(() => {
+    expect put_in("mailer lot=A") == "ok specimen=1"
+    _ = send("a", "run ramp position 50 at 60")
+    expect send("b", "forget A") == "ok"
+    expect send("a", "status").starts_with("ok state=testing ")
+    _ = send("a", "wait 30")
+    expect send("a", "result").contains(" ending=collapse ") and send("a", "lots") == "ok count=0"
+  })
+}

@@ -2,7 +2,7 @@
 import shared_state { SharedState, Visitor }
 import ./carton { Design }
 import ./frame { Frame, Limit, max_travel }
-import ./lots { LotName, Lots }
+import ./lots { Label, LotName, Lots }
 import ./refusal { Refusal }
 import ./run { Plan, Run }
 import ./samples { Buffer, Capacity, Sample }
@@ -222,4 +222,16 @@ pub fn Press.load(edit self, design: Design, lot: LotName? = none) {
   if @frame.position > 0 { fail Refusal.not_raised }
   @lots.put_in(lot)
   @frame.load(design)
+}
+
+pub fn Press.set_excluded(edit self, label: Label, is_excluded: Bool) {
+  claim identical(self, Press { ..old self, lots: @lots })
+
+  @lots.set_excluded(label, is_excluded)
+}
+
+pub fn Press.forget(edit self, lot: Str) {
+  claim identical(self, Press { ..old self, lots: @lots })
+
+  @lots.forget(lot)
 }

@@ -2,7 +2,7 @@
 import ./carton { Creep, Design, Dip, Slack, Strength, WallStiffness }
 import ./dips { Threshold }
 import ./frame { Limit }
-import ./lots { LotName }
+import ./lots { Label, LotName, Number }
 import ./run { Plan, Repeats, Settings, Step }
 import ./samples { PageSize }
 import ./servo { Leg, Load, LoadRate, Mode, Period, Speed }
@@ -21,6 +21,9 @@ pub type Command =
   | carton(Design, LotName?)
   | lots
   | specimens(LotName)
+  | exclude(Label)
+  | include(Label)
+  | forget(LotName)
 
 // `:unknown` is a line that doesn't begin with a command. The others say what was expected.
 pub type BadLine = unknown | syntax(Text) | range(Text)
@@ -57,6 +60,9 @@ pub fn parse(line: [u8]) -> Command {
     "carton" => parse_carton(words)
     "lots" => without_arguments(:lots, words)
     "specimens" => :specimens(parse_lot_alone(name, words))
+    "exclude" => :exclude(parse_label(name, words))
+    "include" => :include(parse_label(name, words))
+    "forget" => :forget(parse_lot_alone(name, words))
     else => fail BadLine.unknown
   }
 }
@@ -174,6 +180,14 @@ fn parse_strength(word: Str) -> Strength {
 fn parse_lot_alone(command: Str, words: [Str]) -> LotName {
   [lot] = words else fail BadLine.syntax("{command} LOT")
   parse_lot(lot)
+}
+
+fn parse_label(command: Str, words: [Str]) -> Label {
+  [lot, number] = words else fail BadLine.syntax("{command} LOT N")
+  Label {
+    lot: parse_lot(lot),
+    number: Number.of(whole(number)) else fail BadLine.range("a specimen's number is 1 to 100"),
+  }
 }
 
 fn parse_lot(word: Str) -> LotName {

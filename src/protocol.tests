@@ -24,7 +24,7 @@ test "a lot's name is 1 to 32 ASCII letters, digits, - or _" {
 }
 
 test "any other name is refused" {
-  start: Str = each("carton mailer lot=", "specimens ")
+  start: Str = each("carton mailer lot=", "specimens ", "forget ")
   name: Str = each("", "a.b", "a b", "a=b", "é", "abcdefghijklmnopqrstuvwxyz0123456")
   expect parse("{start}{name}") fails :syntax(_)
 }
@@ -50,6 +50,8 @@ test "a number that's out of range is refused" {
     "wait 601",
     "samples -1 1",
     "samples 0 1001",
+    "exclude A 0",
+    "include A 101",
   )
   expect parse(line) fails :range(_)
 }
@@ -71,6 +73,10 @@ test "a malformed command is refused whole" {
     "carton damp peak",
     "carton damp lot",
     "lots A",
+    "exclude A",
+    "exclude a.b 0",
+    "include A 1.5",
+    "forget A B",
   )
   expect parse(line) fails :syntax(_)
 }

@@ -7,5 +7,6 @@ pub table Refusal | reason: Str {
   no_test         | "no test has been run"
   too_early       | "that is past the next sample to be taken"
   no_lot          | "there is no lot with that name"
+  no_specimen     | "the lot has no specimen with that number"
   no_room         | "there is room for 100 lots of 100 specimens"
 }

@@ -4,12 +4,13 @@ import ./units { Force, Mm }
 // The highest force of a test, and the carton's deflection at that force.
 pub data Peak { test: Size, force: Force, deflection: Mm }
 
-pub type State = untested | unbroken | collapsed
+pub type State = untested | unbroken | collapsed | excluded
 
 pub type Specimen {
   // The peak that gives the specimen its strength.
   pub readonly best: Peak? = none,
   pub readonly has_collapsed: Bool = false,
+  pub readonly is_excluded: Bool = false,
 }
   claim if @has_collapsed { @best is not none }
 
@@ -21,6 +22,7 @@ pub type Specimen {
 pub fn Specimen.new() -> Specimen { Specimen {} }
 
 pub fn Specimen.state(self) -> State {
+  if @is_excluded { return :excluded }
   if @has_collapsed { :collapsed } else if @best is none { :untested } else { :unbroken }
 }
 
@@ -28,7 +30,7 @@ pub fn Specimen.state(self) -> State {
 pub spec fn Specimen.after(self, peak: Peak, is_collapse: Bool) -> Specimen {
   if @has_collapsed { return self }
   best = if @best is some(earlier) and earlier.force >= peak.force { earlier } else { peak }
-  Specimen { best, has_collapsed: is_collapse }
+  Specimen { ..self, best, has_collapsed: is_collapse }
 }
 
 // Counts a test that has ended.
@@ -39,3 +41,5 @@ pub fn Specimen.record(edit self, peak: Peak, is_collapse: Bool) {
   if @best?.force is not some(strength) or peak.force > strength { @best = peak }
   @has_collapsed = is_collapse
 }
+
+pub fn Specimen.set_excluded(edit self, is_excluded: Bool) { @is_excluded = is_excluded }

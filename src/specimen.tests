@@ -23,3 +23,13 @@ test "the first collapse counts, and no later test does" {
   specimen.record(peak(3, 3000), is_collapse: each(true, false))
   expect specimen.state() == :collapsed and specimen.best == peak(2, 900)
 }
+
+test "an excluded specimen's tests are still recorded" {
+  var specimen = Specimen()
+  specimen.set_excluded(true)
+  specimen.record(peak(1, 500), is_collapse: true)
+  expect specimen.state() == :excluded and specimen.best == peak(1, 500)
+
+  specimen.set_excluded(false)
+  expect specimen.state() == :collapsed and specimen.best == peak(1, 500)
+}

@@ -64,6 +64,9 @@ fn carry_out(edit connection: listener.Connection, command: Command) -> Text {
     })
     :lots => return shared_state.read(Bench, press => replies.lots(press.lots.names()))
     :specimens(lot) => return read_lot(lot, replies.specimens)
+    :exclude(label) => shared_state.change(Bench, (press, _) => press.set_excluded(label, true))
+    :include(label) => shared_state.change(Bench, (press, _) => press.set_excluded(label, false))
+    :forget(lot) => shared_state.change(Bench, (press, _) => press.forget(lot))
   }
 
   "ok\n"

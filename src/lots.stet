@@ -4,7 +4,7 @@ import ./refusal { Refusal }
 import ./specimen { Peak, Specimen }
 
 const max_lots = 100
-const max_specimens = 100
+pub const max_specimens = 100
 
 const name_chars = ascii_set_where(c => c is 'a'..='z' | 'A'..='Z' | '0'..='9' | '-' | '_')
 

@@ -564,3 +564,12 @@ test "a test goes on when its lot is forgotten, and counts for nothing" {
     expect send("a", "result").contains(" ending=collapse ") and send("a", "lots") == "ok count=0"
   })
 }
+
+test "a lot's report has no figures until a specimen has collapsed" {
+  with_server(speed: 1000, scenario: () => {
+    expect put_in("single-wall lot=A") == "ok specimen=1"
+    expect send("a", "report A") == "ok collapsed=0 mean=none sd=none min=none max=none"
+    _ = crush()
+    expect send("a", "report A") == "ok collapsed=1 mean=2999.809 sd=none min=2999.809 max=2999.809"
+  })
+}

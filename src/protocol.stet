@@ -24,6 +24,7 @@ pub type Command =
   | exclude(Label)
   | include(Label)
   | forget(LotName)
+  | report(LotName)
 
 // `:unknown` is a line that doesn't begin with a command. The others say what was expected.
 pub type BadLine = unknown | syntax(Text) | range(Text)
@@ -63,6 +64,7 @@ pub fn parse(line: [u8]) -> Command {
     "exclude" => :exclude(parse_label(name, words))
     "include" => :include(parse_label(name, words))
     "forget" => :forget(parse_lot_alone(name, words))
+    "report" => :report(parse_lot_alone(name, words))
     else => fail BadLine.unknown
   }
 }

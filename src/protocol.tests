@@ -24,7 +24,7 @@ test "a lot's name is 1 to 32 ASCII letters, digits, - or _" {
 }
 
 test "any other name is refused" {
-  start: Str = each("carton mailer lot=", "specimens ", "forget ")
+  start: Str = each("carton mailer lot=", "specimens ", "forget ", "report ")
   name: Str = each("", "a.b", "a b", "a=b", "é", "abcdefghijklmnopqrstuvwxyz0123456")
   expect parse("{start}{name}") fails :syntax(_)
 }

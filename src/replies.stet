@@ -3,6 +3,7 @@ import ./lots { Label, Specimens }
 import ./press { Press }
 import ./protocol { BadLine }
 import ./refusal { Refusal }
+import ./report { Report }
 import ./run { Run }
 import ./samples { Page }
 
@@ -56,6 +57,11 @@ pub fn specimens(lot: Specimens) -> Text {
   }
 
   text
+}
+
+pub fn report(report: Report) -> Text {
+  "ok collapsed={report.collapsed} mean={or_none(report.mean)} sd={or_none(report.sd)}"
+    + " min={or_none(report.min)} max={or_none(report.max)}\n"
 }
 
 pub fn refused(refusal: Refusal) -> Text { "error {refusal.name}: {refusal.reason}\n" }

@@ -9,6 +9,7 @@ import ./press { Bench }
 import ./protocol { Command }
 import ./refusal { Refusal }
 import ./replies
+import ./report { Report }
 
 const max_line_size = 16 << 10
 
@@ -67,6 +68,7 @@ fn carry_out(edit connection: listener.Connection, command: Command) -> Text {
     :exclude(label) => shared_state.change(Bench, (press, _) => press.set_excluded(label, true))
     :include(label) => shared_state.change(Bench, (press, _) => press.set_excluded(label, false))
     :forget(lot) => shared_state.change(Bench, (press, _) => press.forget(lot))
+    :report(lot) => return read_lot(lot, specimens => replies.report(Report(specimens)))
   }
 
   "ok\n"

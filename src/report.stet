@@ -1,0 +1,51 @@
+// Sums up the strengths of a lot's collapsed specimens. It's all in whole numbers, so each figure
+// is rounded just once.
+import ./lots { Specimens }
+import ./specimen { Specimen }
+import ./units { Force, Newtons }
+
+pub data Report { collapsed: Size, mean: Newtons?, sd: Newtons?, min: Force?, max: Force? }
+
+type Strengths = List<Force> where it.size <= lots.max_specimens
+
+pub fn Report.new(lot: Specimens) -> Report {
+  strengths = Strengths(lot.filter_map(reported_strength))
+  Report {
+    collapsed: strengths.size,
+    mean: mean(strengths),
+    sd: standard_deviation(strengths),
+    min: strengths.min(),
+    max: strengths.max(),
+  }
+}
+
+fn reported_strength(specimen: Specimen) -> Force? {
+  if specimen.state() is :collapsed { specimen.best?.force } else { none }
+}
+
+fn mean(strengths: Strengths) -> Newtons? {
+  if strengths.is_empty() { return none }
+  strengths.sum().div(strengths.size, :half_up)
+}
+
+// Of a sample, so it divides by N - 1.
+fn standard_deviation(strengths: Strengths) -> Newtons? {
+  count = strengths.size
+  if count < 2 { return none }
+
+  // Each distance from the mean is multiplied by the count, which keeps it whole.
+  total = strengths.sum()
+  squares = strengths.sum(strength => squared((strength * count - total).units))
+  Newtons.units(rounded_root(squares, count * count * (count - 1)))
+}
+
+fn squared(number: Int) -> i128 { i128(number) * number }
+
+// The square root of a fraction, to the nearest whole number, with halves going up.
+fn rounded_root(numerator: i128, denominator: Int) -> Int {
+  require numerator >= 0 and denominator > 0
+
+  quadruple = numerator.mul_div(4, denominator, :down) else panic("a force's square fits")
+  twice_root = (Int.of(quadruple) else panic("a force's square fits")).isqrt()
+  (twice_root + 1) / 2
+}

@@ -573,3 +573,27 @@ test "a lot's report has no figures until a specimen has collapsed" {
     expect send("a", "report A") == "ok collapsed=1 mean=2999.809 sd=none min=2999.809 max=2999.809"
   })
 }
+
+test "the lots can be used while the press is busy or overloaded, and never move it" {
+  (plan, state) = each(
+    ("ramp position 1 at 600; hold position for 1000", " state=testing "),
+    ("ramp position 50 at 600", " overload=true "),
+  )
+  with_server(() => {
+    for _ in 0..3 {
+      _ = put_in("crate slack=0 lot=A")
+      _ = outcome_of("ramp position 0.6 at 600")
+    }
+
+    _ = send("a", "run interval=3600 {plan}")
+    wait(1s)
+    before = send("a", "status")
+    expect before.contains(state)
+    expect send("b", "stack A mass=12 factor=4") == "ok boxes=5 load=470.719 weakest=1"
+    for line in ["lots", "specimens A", "exclude A 3", "include A 3", "report A", "forget A"] {
+      expect send("b", line).starts_with("ok")
+    }
+
+    expect send("a", "status") == before
+  })
+}

@@ -6,7 +6,8 @@ import ./lots { Label, LotName, Number }
 import ./run { Plan, Repeats, Settings, Step }
 import ./samples { PageSize }
 import ./servo { Leg, Load, LoadRate, Mode, Period, Speed }
-import ./units { Mm, MmPerMinute, Newtons, NewtonsPerSecond, Percent, Position, Seconds }
+import ./stack { Factor, Mass, Ratio }
+import ./units { Kg, Mm, MmPerMinute, Newtons, NewtonsPerSecond, Percent, Position, Seconds }
 
 pub type Command =
   | status
@@ -25,6 +26,7 @@ pub type Command =
   | include(Label)
   | forget(LotName)
   | report(LotName)
+  | stack(LotName, Mass, Factor)
 
 // `:unknown` is a line that doesn't begin with a command. The others say what was expected.
 pub type BadLine = unknown | syntax(Text) | range(Text)
@@ -65,6 +67,7 @@ pub fn parse(line: [u8]) -> Command {
     "include" => :include(parse_label(name, words))
     "forget" => :forget(parse_lot_alone(name, words))
     "report" => :report(parse_lot_alone(name, words))
+    "stack" => parse_stack(words)
     else => fail BadLine.unknown
   }
 }
@@ -190,6 +193,24 @@ fn parse_label(command: Str, words: [Str]) -> Label {
     lot: parse_lot(lot),
     number: Number.of(whole(number)) else fail BadLine.range("a specimen's number is 1 to 100"),
   }
+}
+
+fn parse_stack(words: [Str]) -> Command {
+  usage = "stack LOT mass=KG factor=F"
+  [lot, first, second] = words else fail BadLine.syntax(usage)
+  (mass, factor) = match (first.cut('='), second.cut('=')) {
+    (("mass", some(kg)), ("factor", some(ratio)))
+        | (("factor", some(ratio)), ("mass", some(kg))) => {
+      (decimal<Kg>(kg), decimal<Ratio>(ratio))
+    }
+    else => fail BadLine.syntax(usage)
+  }
+
+  :stack(
+    parse_lot(lot),
+    Mass.of(mass) else fail BadLine.range("a mass is 0.001 to 1000 kg"),
+    Factor.of(factor) else fail BadLine.range("a factor is 1 to 20"),
+  )
 }
 
 fn parse_lot(word: Str) -> LotName {

@@ -29,6 +29,11 @@ test "any other name is refused" {
   expect parse("{start}{name}") fails :syntax(_)
 }
 
+test "a stack's settings come in either order" {
+  expect parse("stack A mass=0.001 factor=20") == :stack("A", 0.001, 20)
+  expect parse("stack A factor=1 mass=1000") == :stack("A", 1000, 1)
+}
+
 test "a number that's out of range is refused" {
   line: Str = each(
     "run ramp position -0.000001 at 1",
@@ -52,6 +57,10 @@ test "a number that's out of range is refused" {
     "samples 0 1001",
     "exclude A 0",
     "include A 101",
+    "stack A mass=0 factor=4",
+    "stack A mass=1000.001 factor=4",
+    "stack A mass=12 factor=0.99",
+    "stack A mass=12 factor=20.01",
   )
   expect parse(line) fails :range(_)
 }
@@ -77,11 +86,18 @@ test "a malformed command is refused whole" {
     "exclude a.b 0",
     "include A 1.5",
     "forget A B",
+    "stack A mass=0",
+    "stack A mass=12 mass=12",
+    "stack A mass=12 factor=4 factor=5",
+    "stack A mass=0.0015 factor=4",
+    "stack A mass=0 factor=1.005",
+    "stack a.b mass=0 factor=4",
   )
   expect parse(line) fails :syntax(_)
 }
 
 test "no line makes the parser panic" (tail: List<u8>) {
-  start: Str = each("", "run ", "run threshold=", "run ramp force 1 at ", "carton damp ")
+  start: Str =
+    each("", "run ", "run threshold=", "run ramp force 1 at ", "carton damp ", "stack A ")
   _ = parse(concat([start, tail])) catch _ { return }
 }

@@ -9,4 +9,5 @@ pub table Refusal | reason: Str {
   no_lot          | "there is no lot with that name"
   no_specimen     | "the lot has no specimen with that number"
   no_room         | "there is room for 100 lots of 100 specimens"
+  too_few         | "a stack needs three collapsed or unbroken specimens"
 }

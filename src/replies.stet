@@ -6,6 +6,7 @@ import ./refusal { Refusal }
 import ./report { Report }
 import ./run { Run }
 import ./samples { Page }
+import ./stack { Stack }
 
 pub fn status(press: Press) -> Text {
   frame = press.frame
@@ -62,6 +63,10 @@ pub fn specimens(lot: Specimens) -> Text {
 pub fn report(report: Report) -> Text {
   "ok collapsed={report.collapsed} mean={or_none(report.mean)} sd={or_none(report.sd)}"
     + " min={or_none(report.min)} max={or_none(report.max)}\n"
+}
+
+pub fn stack(stack: Stack) -> Text {
+  "ok boxes={stack.boxes} load={stack.load} weakest={stack.weakest}\n"
 }
 
 pub fn refused(refusal: Refusal) -> Text { "error {refusal.name}: {refusal.reason}\n" }

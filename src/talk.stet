@@ -10,6 +10,7 @@ import ./protocol { Command }
 import ./refusal { Refusal }
 import ./replies
 import ./report { Report }
+import ./stack { Stack }
 
 const max_line_size = 16 << 10
 
@@ -69,6 +70,9 @@ fn carry_out(edit connection: listener.Connection, command: Command) -> Text {
     :include(label) => shared_state.change(Bench, (press, _) => press.set_excluded(label, false))
     :forget(lot) => shared_state.change(Bench, (press, _) => press.forget(lot))
     :report(lot) => return read_lot(lot, specimens => replies.report(Report(specimens)))
+    :stack(lot, mass, factor) => {
+      return read_lot(lot, specimens => replies.stack(Stack(specimens, mass, factor)))
+    }
   }
 
   "ok\n"

@@ -2,6 +2,7 @@
 
 pub type Mm = Decimal(6)
 pub type Newtons = Decimal(3)
+pub type Kg = Decimal(3)
 pub type Seconds = Decimal(2)
 pub type Percent = Decimal(1)
 pub type MmPerMinute = Decimal(3)

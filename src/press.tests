@@ -167,6 +167,7 @@ type Name = a | b
 type Move =
   | put_in(Name?, is_raised_first: Bool)
   | ramp(to: Depth, is_touchy: Bool)
+  | crush(is_touchy: Bool)
   | finish
   | pause(ticks: Depth)
   | stop
@@ -196,6 +197,9 @@ fn Model.make(edit self, edit press: Press, move: Move) {
         steps: [:once(:ramp_position(units.Mm.units(to * 1_000_000), 600))],
         settings,
       })
+    }
+    :crush(is_touchy) => for part in [Move.stop, :ramp(30, is_touchy), :finish] {
+      @make(edit press, part)
     }
     :finish => while press.activity() is not :idle { @make(edit press, :pause(1)) }
     :pause(ticks) => for _ in 0..ticks {

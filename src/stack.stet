@@ -22,6 +22,18 @@ spec fn is_counted(specimen: Specimen) -> Bool {
   not specimen.is_excluded and specimen.best is not none
 }
 
+// Whether this is the first of the counted specimens with the lowest strength.
+spec fn is_weakest(lot: [Specimen], index: Int) -> Bool {
+  0 <= index < lot.size
+    and is_counted(lot[index])
+    and lot[index].best is some(lowest)
+    and every other in 0..lot.size {
+      if is_counted(lot[other]) and lot[other].best is some(peak) {
+        peak.force > lowest.force or (peak.force == lowest.force and other >= index)
+      }
+    }
+}
+
 // The weight on the bottom box, in units of 1e-8 N.
 spec fn exact_load(boxes: Int, mass: Mass) -> Int { (boxes - 1) * mass.units * 980_665 }
 
@@ -41,20 +53,10 @@ pub fn Stack.new(lot: Specimens, mass: Mass, factor: Factor) -> Stack {
     }
   }
 
-  // But one more box would be too much for the weakest, which is the first with the lowest
-  // strength.
+  // But one more box would be too much for the weakest.
   claim if succeeds {
-    lot.get(result.weakest - 1) is some(weakest)
-      and is_counted(weakest)
-      and not bears(weakest, result.boxes + 1, mass, factor)
-      and every index in 0..lot.size {
-        if is_counted(lot[index])
-            and lot[index].best is some(other)
-            and weakest.best is some(lowest) {
-          other.force > lowest.force
-            or (other.force == lowest.force and index + 1 >= result.weakest)
-        }
-      }
+    is_weakest(lot, result.weakest - 1)
+      and not bears(lot[result.weakest - 1], result.boxes + 1, mass, factor)
   }
 
   // The load is shown to the nearest 0.001 N, with halves going up.
@@ -75,15 +77,26 @@ pub fn Stack.new(lot: Specimens, mass: Mass, factor: Factor) -> Stack {
   Stack { boxes: above + 1, load, weakest: index + 1 }
 }
 
-// Returns the index and the strength of the first counted specimen with the lowest strength.
+// Returns its index and its strength.
 fn find_weakest(lot: Specimens) -> (Size, Force)? {
+  claim is_found(result, lot)
+
   var weakest: (Size, Force)? = none
   for index, specimen in lot {
+    invariant is_found(weakest, lot[..index])
+
     strength = trusted_strength(specimen) else continue
     if weakest is not some((_, lowest)) or strength < lowest { weakest = (index, strength) }
   }
 
   weakest
+}
+
+spec fn is_found(weakest: (Size, Force)?, lot: [Specimen]) -> Bool {
+  match weakest {
+    some((index, strength)) => is_weakest(lot, index) and lot[index].best?.force == strength
+    none => every specimen in lot { not is_counted(specimen) }
+  }
 }
 
 fn trusted_strength(specimen: Specimen) -> Force? {

@@ -47,20 +47,22 @@ pub fn Lots.specimens(self, name: Str) -> read Specimens {
   (@by_name.get(name) else fail Refusal.no_lot).specimens
 }
 
+// Whether the carton in the press is a new, untested specimen of `lot`, or of no lot if that's
+// none, and every other specimen is as it was before.
+pub spec fn Lots.has_put_in(self, before: Lots, lot: LotName?) -> Bool {
+  @in_press?.lot == lot and every label: Label {
+    if label == @in_press {
+      before.specimen(label) is none and @specimen(label) == Specimen()
+    } else {
+      @specimen(label) == before.specimen(label)
+    }
+  }
+}
+
 // Takes note of a new carton in the press, which becomes its lot's next specimen.
 pub fn Lots.put_in(edit self, lot: LotName?) {
   claim if fails { identical(self, old self) }
-
-  // No other specimen changes, and the new one has borne nothing.
-  claim if succeeds {
-    @in_press?.lot == lot and every label: Label {
-      if label == @in_press {
-        (old self).specimen(label) is none and @specimen(label) == Specimen()
-      } else {
-        @specimen(label) == (old self).specimen(label)
-      }
-    }
-  }
+  claim if succeeds { @has_put_in(old self, lot) }
 
   name = lot else {
     @in_press = none

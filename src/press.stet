@@ -7,6 +7,7 @@ import ./refusal { Refusal }
 import ./run { Plan, Run }
 import ./samples { Buffer, Capacity, Sample }
 import ./specimen { Peak }
+import ./units { Force }
 
 pub shared port Bench = SharedState<Press>
 
@@ -21,6 +22,9 @@ pub type Press {
   // The test that's running, or else the last one.
   pub readonly run: Run? = none,
   is_retracting: Bool = false,
+
+  // The highest force that the load cell has read since the carton was put in.
+  most_borne: ProofOnly<Force> = proof_only(0),
 }
   // Whatever is asked of an overloaded press, it goes no further down until it's reset.
   claim every method {
@@ -63,6 +67,47 @@ pub type Press {
 
   // A dent stays until the carton is replaced.
   claim every method except [load] { @frame.carton.dent >= old @frame.carton.dent }
+
+  // No specimen is given more strength than its own carton has really borne.
+  claim every method except [load] { @most_borne == max(old @most_borne, @frame.force) }
+  claim @frame.force <= @most_borne
+  claim if @run is some(run) and run.ending is none { run.dips.peak <= @most_borne }
+  claim if @lots.in_press is some(label) and @lots.specimen(label)?.best is some(peak) {
+    peak.force <= @most_borne
+  }
+
+  // A test counts as it ends, however it ends, and only for the carton that it was run on. Nothing
+  // else changes what's known of a specimen.
+  claim every method except [load, set_excluded, forget] {
+    @lots.in_press == old @lots.in_press and every label: Label {
+      spec was = (old @lots).specimen(label)
+      if label == @lots.in_press
+          and old @activity() is :testing
+          and @run is some(run)
+          and run.ending is some(ending) {
+        spec peak = Peak {
+          test: @test_count,
+          force: run.dips.peak,
+          deflection: run.peak_deflection,
+        }
+
+        @lots.specimen(label) == was?.after(peak, is_collapse: ending is :collapse)
+      } else {
+        @lots.specimen(label) == was
+      }
+    }
+  }
+
+  // A specimen's strength never changes once it has collapsed or left the press.
+  claim every method {
+    every label: Label {
+      if (old @lots).specimen(label) is some(was) and @lots.specimen(label) is some(now) {
+        if was.has_collapsed or label != old @lots.in_press {
+          now.best == was.best and now.has_collapsed == was.has_collapsed
+        }
+      }
+    }
+  }
 
 pub fn Press.new(capacity: Capacity) -> Press {
   Press { frame: Frame(carton.single_wall), samples: Buffer(capacity) }
@@ -145,6 +190,8 @@ pub fn Press.tick(edit self) {
   } else {
     @frame.drive(0)  // The carton goes on creeping under an idle press.
   }
+
+  @most_borne = proof_only(max(@most_borne, @frame.force))
 }
 
 // Call this just once, as the test ends. The press keeps the run after its carton has been
@@ -216,12 +263,17 @@ pub fn Press.set_limit(edit self, limit: Limit) {
 }
 
 pub fn Press.load(edit self, design: Design, lot: LotName? = none) {
+  claim if old @activity() is not :idle { fails }
   claim if fails { identical(self, old self) }
+
+  // The new carton has borne nothing, and it's a new specimen if it's in a lot.
+  claim if succeeds { @most_borne == 0 and @lots.has_put_in(old @lots, lot) }
 
   @check_idle()
   if @frame.position > 0 { fail Refusal.not_raised }
   @lots.put_in(lot)
   @frame.load(design)
+  @most_borne = proof_only(0)
 }
 
 pub fn Press.set_excluded(edit self, label: Label, is_excluded: Bool) {

@@ -24,6 +24,12 @@ fn reported_strength(specimen: Specimen) -> Force? {
 }
 
 fn mean(strengths: Strengths) -> Newtons? {
+  // It's to the nearest 0.001 N, with halves going up.
+  claim (result is none) == strengths.is_empty()
+  claim if result is some(figure) {
+    -strengths.size < 2 * (figure.units * strengths.size - strengths.sum().units) <= strengths.size
+  }
+
   if strengths.is_empty() { return none }
   strengths.sum().div(strengths.size, :half_up)
 }
@@ -44,6 +50,9 @@ fn squared(number: Int) -> i128 { i128(number) * number }
 // The square root of a fraction, to the nearest whole number, with halves going up.
 fn rounded_root(numerator: i128, denominator: Int) -> Int {
   require numerator >= 0 and denominator > 0
+
+  claim result >= 0 and 4 * numerator < (2 * result + 1) * (2 * result + 1) * denominator
+  claim result == 0 or (2 * result - 1) * (2 * result - 1) * denominator <= 4 * numerator
 
   quadruple = numerator.mul_div(4, denominator, :down) else panic("a force's square fits")
   twice_root = (Int.of(quadruple) else panic("a force's square fits")).isqrt()

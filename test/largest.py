@@ -1,10 +1,13 @@
 #!/usr/bin/env python3
 """Runs the built server at its largest sizes: top speed, the longest line, a million samples in
-the buffer, full pages, many readers at once, and a rise that fills the stiffness gauge."""
+the buffer, full pages, many readers at once, a rise that fills the stiffness gauge, and 100 lots of
+100 specimens."""
 import os
 import socket
+import statistics
 import subprocess
 from concurrent.futures import ThreadPoolExecutor
+from decimal import ROUND_HALF_UP, Decimal
 
 PORT = int(os.environ["PORT"])
 BUFFER = 1_000_000
@@ -18,10 +21,13 @@ class Client:
     def line(self):
         return self.stream.readline().decode().rstrip("\n")
 
-    def ask(self, command):
+    def send(self, command):
         self.stream.write(f"{command}\n".encode())
         self.stream.flush()
-        verdict, *fields = self.line().split()
+        return self.line()
+
+    def ask(self, command):
+        verdict, *fields = self.send(command).split()
         assert verdict == "ok", fields
         return dict(field.split("=") for field in fields)
 
@@ -77,6 +83,50 @@ def check_slow_rise(client):
     assert (result["ending"], result["stiffness"]) == ("completed", "500.0"), result
 
 
+def shown(force):
+    return str(force.quantize(Decimal("0.001"), ROUND_HALF_UP))
+
+
+def check_full_lots(client):
+    """Fills every lot, crushes all of the last one, and works out its figures independently."""
+    names = [f"{number:032}" for number in range(100, 0, -1)]
+    client.ask("retract")
+    client.ask("wait 30")
+    for name in names[:-1]:
+        for number in range(1, 101):
+            assert client.ask(f"carton mailer lot={name}") == {"specimen": str(number)}
+
+    lot, peaks = names[-1], []
+    for number in range(100):
+        client.ask(f"carton crate buckle=100 peak={9900 - number * 37 % 100 * 90} lot={lot}")
+        for command in ["run ramp position 50 at 60", "wait 30", "retract", "wait 30"]:
+            client.ask(command)
+        peaks.append(Decimal(client.ask("result")["peak"]))
+
+    for name in [lot, "another"]:
+        assert client.send(f"carton mailer lot={name}").startswith("error no_room: ")
+    assert client.ask("lots") == {"count": "100"} and [client.line() for _ in names] == names
+    assert client.ask(f"specimens {lot}") == {"count": "100"}
+    assert [Decimal(client.line().split()[3]) for _ in peaks] == peaks
+
+    figures = {"mean": statistics.mean, "sd": statistics.stdev, "min": min, "max": max}
+    report = {name: shown(figure(peaks)) for name, figure in figures.items()}
+    assert client.ask(f"report {lot}") == {"collapsed": "100", **report}
+
+    weight = Decimal("0.001") * Decimal("9.80665")
+    above = min(peaks) // weight
+    assert client.ask(f"stack {lot} mass=0.001 factor=1") == {
+        "boxes": str(above + 1),
+        "load": shown(above * weight),
+        "weakest": str(peaks.index(min(peaks)) + 1),
+    }
+
+    for command in ["exclude {} 100", "include {} 100", "forget {}"]:
+        for name in names:
+            client.ask(command.format(name))
+    assert client.ask("lots") == {"count": "0"}
+
+
 options = ["--listen", f"127.0.0.1:{PORT}", "--speed", "1000", "--buffer", str(BUFFER)]
 server = subprocess.Popen([os.environ["PROGRAM"], *options], stdout=subprocess.PIPE)
 try:
@@ -84,6 +134,7 @@ try:
     check_long_test(Client())
     check_presets(Client())
     check_slow_rise(Client())
+    check_full_lots(Client())
 finally:
     server.terminate()
 assert server.wait(10) == 0

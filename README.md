@@ -1,11 +1,11 @@
 # Carton Crush Tester
 
-A simulated press that lab software drives over TCP. It squeezes made-up cartons by force or by distance, subtracts its own flex, and tells a harmless first buckle from a collapse.
+A simulated press that lab software drives over TCP. It squeezes made-up cartons by force or by distance, subtracts its own flex, and tells a harmless first buckle from a collapse. From a lot of crushed cartons, it works out how high they can be stacked.
 
     stet build
     tmp/main --listen 127.0.0.1:9000 --speed 100
 
-`--speed` is simulated seconds for each real one (1 to 1000, and 1 by default). `--buffer` is how many samples are kept (up to a million, and 100,000 by default). All connections share one press. There's no sign-in, and nothing is saved.
+`--speed` is simulated seconds for each real one (1 to 1000, and 1 by default). `--buffer` is how many samples are kept (up to a million, and 100,000 by default). All connections share one press and its lots. There's no sign-in, and nothing is saved.
 
 ## A session
 
@@ -36,6 +36,38 @@ This crushes one carton, and then cycles a damp one and leaves it under load unt
     > result
     ok test=2 ending=collapse step=3 time=617.55 peak=1299.757 peak_deflection=8.002617 stiffness=300.0 buckle=997.885 buckle_dip=47.598
 
+## From cartons to a stack
+
+On a new server, this crushes three cartons as lot `A`, and asks how high to stack them at 12 kg a box, with a safety factor of 4.
+
+    > carton single-wall lot=A
+    ok specimen=1
+    > run ramp position 50 at 12.7
+    ok test=1 first=0
+    > wait 60
+    ok state=idle …
+    > retract
+    ok
+    > wait 60
+    ok state=idle …
+    > carton single-wall peak=2800 lot=A
+    ok specimen=2
+    … run, wait, retract and wait, as before …
+    > carton single-wall lot=A peak=3300
+    ok specimen=3
+    … run and wait, as before …
+    > specimens A
+    ok count=3
+    1 collapsed 1 2999.809 11.551236
+    2 collapsed 2 2799.983 10.752068
+    3 collapsed 3 3299.756 12.751025
+    > report A
+    ok collapsed=3 mean=3033.183 sd=251.552 min=2799.983 max=3299.756
+    > stack A mass=12 factor=4
+    ok boxes=6 load=588.399 weakest=2
+
+So they stack six high. The five upper boxes weigh 588.399 N, and four times that is within the 2799.983 N that specimen 2 bore.
+
 ## The protocol
 
 A command is one line of up to 16 KB. Its reply is `ok …` or `error WORD: why`, and a refused command changes nothing. An unknown command or an overlong line also closes the connection, as does a minute of silence.
@@ -44,7 +76,7 @@ Lengths are in mm, forces in N and times in simulated seconds. The *position* is
 
 | Command | What it does |
 |-|-|
-| `carton NAME [PROPERTY=VALUE …]` | Puts in a new carton. The press has to be idle, and at the top. |
+| `carton NAME [PROPERTY=VALUE …]` | Puts in a new carton. The press has to be idle, and at the top. With `lot=LOT` among the properties, it becomes that lot's next specimen, and the reply is `ok specimen=N`. |
 | `run [SETTING=VALUE …] STEP; STEP …` | Starts a test on an idle press, and gives the numbers of the test and its first sample. |
 | `status` | Gives the readings, and whether the press is `idle`, `testing` or `retracting`. |
 | `wait SECONDS` | Gives the status once the press is idle, or after 1 to 600 real seconds. Later lines wait too, so use a second connection to stop the press meanwhile. |
@@ -83,6 +115,30 @@ Each is a line of `number test step time position deflection force`. Numbers sta
 | `damp` | 2 | 300 | 1000 | 5 | 1500 | 1 |
 | `crate`, which overloads the press | 0.5 | 5000 | 18,000 | 0 | 20,000 | 0 |
 | Allowed | 0–20 | 10–5000 | 100–20,000 | 0–75 | 100–20,000 | 0–1 |
+
+### Lots
+
+A lot's first specimen creates it, and specimens count from 1. LOT is 1 to 32 ASCII letters, digits, `-` or `_`, and case matters. There's room for 100 lots of 100 specimens, and beyond that a `carton` is `no_room`.
+
+A specimen is `untested` until a test on it ends, in any way, even by `stop` or `retract`. It's then `unbroken`, until a test on it ends in `collapse`, which makes it `collapsed`. Its *strength* is the highest `peak` of its ended tests, up to and including that first collapse.
+
+These commands work while the press is busy or overloaded, and never move it.
+
+| Command | What it does |
+|-|-|
+| `lots` | Gives `ok count=N`, and then each lot's name on a line, oldest first. |
+| `specimens LOT` | Gives `ok count=N`, and then a line of `number state test strength deflection` for each. The test is the earliest with that peak, and the deflection is its `peak_deflection`. All three are `none` until a test has ended. |
+| `exclude LOT N` | Sets a spoiled specimen aside. It shows as `excluded`, and reports and stacks leave it out. Its tests are still recorded. |
+| `include LOT N` | Undoes that. Repeating either is harmless. |
+| `forget LOT` | Removes the lot. If its specimen is in the press, that carton now belongs to no lot, and any test goes on. |
+| `report LOT` | Gives `ok collapsed=N mean=… sd=… min=… max=…`, of the collapsed specimens' strengths. `sd` divides by N − 1, and is `none` below two specimens. With no specimen, all four are `none`. |
+| `stack LOT mass=KG factor=F` | Gives `ok boxes=N load=… weakest=N`. Both settings are needed, in either order. |
+
+KG is one filled box's mass (0.001 to 1000, with up to three decimals), and F is your safety factor (1 to 20, with up to two). A stack goes by the lowest strength among the collapsed *and* unbroken specimens, so one that was only loaded lightly holds it down until you crush or exclude it. `weakest` is that specimen's number, the lowest on a tie. With fewer than three such specimens, the reply is `error too_few`.
+
+`load` is the weight on the bottom box, at 9.80665 N for each kg above it. `boxes` includes the bottom one, and is the most for which the exact load, times F, isn't over that strength. Forces are shown to the nearest 0.001 N, with halves going up.
+
+A bad name or a missing setting is `syntax`, and a number out of range, including N outside 1 to 100, is `range`. Next come `no_lot` and `no_specimen`.
 
 ## Where a result can mislead you
 
@@ -134,6 +190,12 @@ A dip is what the load cell shows in a push, so it includes a sound carton's rel
 - That force is where the carton went into the dip that it has been in ever since. It's a reading of the test's own curve, plus at most 1 N that was still lost from before.
 - A buckle is only reported as the force rises back to within 1 N of it, or beyond. It's as deep as a dip was, and never changes afterward.
 
+**Lots and stacks (12, 13)**
+- A test counts as it ends, however it ends, and only for the specimen that's in the press. The carton can't be changed during a test, and a new one is an untested specimen, or in no lot. One that's refused changes nothing.
+- A specimen's strength is the highest peak of its ended tests up to its first collapse, from the earliest test on a tie. It's never more than the load cell has read on that very carton, and it never changes once the specimen has collapsed or left the press.
+- Excluding or including changes only that specimen's mark, and forgetting removes only that lot. None of them touches the press or its test.
+- A lot gives a stack just when it has three collapsed or unbroken specimens that aren't excluded. The exact bottom load, times the factor, is within the strength of every one of them, and one more box would be too much for the weakest. `weakest` is the first with the lowest strength, and `load` is the exact load to the nearest 0.001 N.
+
 **Crashes**
 - No arithmetic or index in this program's own code can fail, apart from counters and a test's clock, which would need thousands of years. Those are checked at run time, as is that each step of a plan has something to do.
 
@@ -143,4 +205,6 @@ A dip is what the load cell shows in a push, so it includes a sound carton's rel
 - The control loop's rates and smooth changes of mode, and that a test follows its steps in order, gets to the end of each ramp and times each hold. So is backing off by running a test on an overloaded press.
 - That the force's lag behind creep stays within the 1 N that's allowed for it.
 - Which force a buckle of 1 N or less is said to have fallen from.
+- The order of lots, the numbers of specimens, and the room for them.
+- A lot's report, apart from the rounding of its mean and of its square root, which is proved.
 - Keeping time, and all of the protocol, including that each command reaches the right rule and that replies show the right numbers.

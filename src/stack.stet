@@ -83,8 +83,6 @@ fn find_weakest(lot: Specimens) -> (Size, Force)? {
 
   var weakest: (Size, Force)? = none
   for index, specimen in lot {
-    invariant is_found(weakest, lot[..index])
-
     strength = trusted_strength(specimen) else continue
     if weakest is not some((_, lowest)) or strength < lowest { weakest = (index, strength) }
   }

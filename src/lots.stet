@@ -82,6 +82,7 @@ pub fn Lots.put_in(edit self, lot: LotName?) {
 
 // Counts a test that has just ended, for the specimen that's in the press.
 pub fn Lots.record(edit self, peak: Peak, is_collapse: Bool) {
+  claim never panics
   claim @in_press == old @in_press
   claim every label: Label {
     spec was = (old self).specimen(label)

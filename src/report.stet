@@ -9,6 +9,8 @@ pub data Report { collapsed: Size, mean: Newtons?, sd: Newtons?, min: Force?, ma
 type Strengths = List<Force> where it.size <= lots.max_specimens
 
 pub fn Report.new(lot: Specimens) -> Report {
+  claim never panics
+
   strengths = Strengths(lot.filter_map(reported_strength))
   Report {
     collapsed: strengths.size,
@@ -41,20 +43,25 @@ fn standard_deviation(strengths: Strengths) -> Newtons? {
 
   // Each distance from the mean is multiplied by the count, which keeps it whole.
   total = strengths.sum()
-  squares = strengths.sum(strength => squared((strength * count - total).units))
+  var squares: i128 = 0
+  for index, strength in strengths {
+    // No such distance is over 100 times 20,000 N.
+    invariant 0 <= squares <= index * 4_000_000_000_000_000_000
+
+    distance = (strength * count - total).units
+    squares += distance * distance
+  }
+
   Newtons.units(rounded_root(squares, count * count * (count - 1)))
 }
 
-fn squared(number: Int) -> i128 { i128(number) * number }
-
 // The square root of a fraction, to the nearest whole number, with halves going up.
 fn rounded_root(numerator: i128, denominator: Int) -> Int {
-  require numerator >= 0 and denominator > 0
+  require denominator > 0 and 0 <= numerator <= i128(denominator) * (Int.max_value() / 4)
 
   claim result >= 0 and 4 * numerator < (2 * result + 1) * (2 * result + 1) * denominator
   claim result == 0 or (2 * result - 1) * (2 * result - 1) * denominator <= 4 * numerator
 
-  quadruple = numerator.mul_div(4, denominator, :down) else panic("a force's square fits")
-  twice_root = (Int.of(quadruple) else panic("a force's square fits")).isqrt()
+  twice_root = Int(4 * numerator / denominator).isqrt()
   (twice_root + 1) / 2
 }

@@ -44,6 +44,7 @@ spec fn bears(specimen: Specimen, boxes: Int, mass: Mass, factor: Factor) -> Boo
 }
 
 pub fn Stack.new(lot: Specimens, mass: Mass, factor: Factor) -> Stack {
+  claim never panics
   claim succeeds == (lot.count(specimen => is_counted(specimen)) >= 3)
 
   // No counted specimen is trusted with more than its strength.

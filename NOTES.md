@@ -17,6 +17,8 @@ None.
 11. Asking for a force that's within my limit never overloads the press.
 12. A stack's bottom load, times my factor, is never more than each counted specimen has really borne.
 13. A test only counts for the carton that it was run on, and a collapsed specimen's strength never changes.
+14. Joining never moves the press, and never changes a test, its result or its samples.
+15. A carton is in one lot at most.
 
 ## Other rules
 - Anyone who reaches the port may drive the press.
@@ -44,6 +46,7 @@ None.
 - Samples are only taken during a test: at each interval, and in the tick that it ends by itself. `stop` and `retract` add none.
 - Creep goes with the fourth power of the load. A collapsed carton still bears a fifth of its `peak`, so a threshold over 80% is seldom reached.
 - A test's peak counts for its specimen in the tick that the test ends, or at the `stop` or `retract` that ends it. One that ends before it touches the carton gives a strength of 0 N, and so a stack of one box.
+- A carton that joins a lot brings every test that has ended on it, even while it was in a lot that's now forgotten. They count as they would have if it had been put in with `lot=`. So if it was tested more than once, its line shows the highest peak up to its first collapse, which needn't be the latest `result`.
 - Rule 12 is about the exact load. The `load` that's shown is rounded, so it can be up to 0.0005 N more.
 - A lot that's forgotten and then begun again is a new lot. It's listed last, and counts from 1.
 - An excluded specimen keeps its number, and still takes up room in its lot.

@@ -27,6 +27,10 @@ pub type Lots {
 
   // This is none if the carton in the press belongs to no lot.
   pub readonly in_press: Label? = none,
+
+  // What tests have found of the carton in the press, whether or not it's in a lot. It's never
+  // excluded, since that mark belongs to a lot.
+  pub readonly found: Specimen = Specimen(),
 }
   claim if @in_press is some(label) { @specimen(label) is not none }
 
@@ -64,11 +68,12 @@ pub fn Lots.put_in(edit self, lot: LotName?) {
   claim if fails { identical(self, old self) }
   claim if succeeds { @has_put_in(old self, lot) }
 
-  name = lot else {
-    @in_press = none
-    return
-  }
+  @in_press = if lot is some(name) { @add(name, Specimen()) } else { none }
+  @found = Specimen()
+}
 
+// Makes this the lot's next specimen. The first one creates the lot.
+fn Lots.add(edit self, name: LotName, specimen: Specimen) -> Label {
   number = Number.of((@by_name.get(name)?.specimens.size else 0) + 1) else fail Refusal.no_room
   if not @by_name.has(name) {
     if @by_name.size() >= max_lots { fail Refusal.no_room }
@@ -76,11 +81,11 @@ pub fn Lots.put_in(edit self, lot: LotName?) {
     @created += 1
   }
 
-  @by_name.at_to_edit(name).specimens.push(Specimen())
-  @in_press = Label { lot: name, number }
+  @by_name.at_to_edit(name).specimens.push(specimen)
+  Label { lot: name, number }
 }
 
-// Counts a test that has just ended, for the specimen that's in the press.
+// Counts a test that has just ended, for the carton that's in the press.
 pub fn Lots.record(edit self, peak: Peak, is_collapse: Bool) {
   claim never panics
   claim @in_press == old @in_press
@@ -89,6 +94,7 @@ pub fn Lots.record(edit self, peak: Peak, is_collapse: Bool) {
     @specimen(label) == if label == @in_press { was?.after(peak, is_collapse) } else { was }
   }
 
+  @found.record(peak, is_collapse)
   label = @in_press else return
   @by_name.at_to_edit(label.lot).specimens[label.number - 1].record(peak, is_collapse)
 }

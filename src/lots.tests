@@ -24,6 +24,19 @@ test "a test only counts for the specimen in the press" {
   expect lots.states("a") == [:untested, :unbroken]
 }
 
+test "what's found of the carton in the press is kept until the next one, even without a lot" {
+  var lots = Lots()
+  lots.put_in("a")
+  lots.set_excluded(Label { lot: "a", number: 1 }, true)
+  lots.record(peak, is_collapse: false)
+  lots.forget("a")
+  lots.record(Peak { ..peak, test: 2, force: 400 }, is_collapse: true)
+  expect lots.found.state() == :collapsed and lots.found.best == peak
+
+  if each(true, false) { lots.put_in("a") } else { lots.put_in(none) }
+  expect lots.found == Specimen()
+}
+
 test "there's room for 100 lots of 100, and a carton that doesn't fit leaves the last one in" {
   var lots = Lots()
   for lot in 1..=100 {

@@ -118,7 +118,7 @@ Each is a line of `number test step time position deflection force`. Numbers sta
 
 ### Lots
 
-A lot's first specimen creates it, and specimens count from 1. LOT is 1 to 32 ASCII letters, digits, `-` or `_`, and case matters. There's room for 100 lots of 100 specimens, and beyond that a `carton` is `no_room`.
+A lot's first specimen creates it, and specimens count from 1. LOT is 1 to 32 ASCII letters, digits, `-` or `_`, and case matters. There's room for 100 lots of 100 specimens, and beyond that a `carton` or a `join` is `no_room`.
 
 A specimen is `untested` until a test on it ends, in any way, even by `stop` or `retract`. It's then `unbroken`, until a test on it ends in `collapse`, which makes it `collapsed`. Its *strength* is the highest `peak` of its ended tests, up to and including that first collapse.
 
@@ -126,6 +126,7 @@ These commands work while the press is busy or overloaded, and never move it.
 
 | Command | What it does |
 |-|-|
+| `join LOT` | Makes the carton that's in the press the lot's next specimen, and gives `ok specimen=N`. Every test that has ended on that carton counts at once, and one that's running counts when it ends. A carton that's already in a lot, even this one, is `in_lot`. If you `forget` that lot, it can join another, where it starts out included. |
 | `lots` | Gives `ok count=N`, and then each lot's name on a line, oldest first. |
 | `specimens LOT` | Gives `ok count=N`, and then a line of `number state test strength deflection` for each. The test is the earliest with that peak, and the deflection is its `peak_deflection`. All three are `none` until a test has ended. |
 | `exclude LOT N` | Sets a spoiled specimen aside. It shows as `excluded`, and reports and stacks leave it out. Its tests are still recorded. |
@@ -138,7 +139,7 @@ KG is one filled box's mass (0.001 to 1000, with up to three decimals), and F is
 
 `load` is the weight on the bottom box, at 9.80665 N for each kg above it. `boxes` includes the bottom one, and is the most for which the exact load, times F, isn't over that strength. Forces are shown to the nearest 0.001 N, with halves going up.
 
-A bad name or a missing setting is `syntax`, and a number out of range, including N outside 1 to 100, is `range`. Next come `no_lot` and `no_specimen`.
+A bad name or a missing setting is `syntax`, and a number out of range, including N outside 1 to 100, is `range`. Next come `no_lot` and `no_specimen`, or for `join`, `in_lot` and then `no_room`.
 
 ## Where a result can mislead you
 

@@ -72,6 +72,12 @@ pub fn Lots.put_in(edit self, lot: LotName?) {
   @found = Specimen()
 }
 
+// Makes the carton that's in the press the lot's next specimen, with all that's been found of it.
+pub fn Lots.join(edit self, lot: LotName) {
+  if @in_press is not none { fail Refusal.in_lot }
+  @in_press = @add(lot, @found)
+}
+
 // Makes this the lot's next specimen. The first one creates the lot.
 fn Lots.add(edit self, name: LotName, specimen: Specimen) -> Label {
   number = Number.of((@by_name.get(name)?.specimens.size else 0) + 1) else fail Refusal.no_room

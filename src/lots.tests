@@ -69,3 +69,19 @@ test "a forgotten lot makes room, and begins again as the newest" {
   expect lots.names().last() == "1" and lots.states("1") == [:untested]
   expect lots.put_in("101") fails :no_room
 }
+
+test "a join has the same room as a new carton, and one that's refused can try another lot" {
+  var lots = Lots()
+  for lot in 1..=100 { lots.put_in(LotName("{lot}")) }
+  for _ in 2..=100 { lots.put_in("1") }
+  full: LotName = each("1", "101")
+  expect lots.join(full) fails :in_lot
+
+  lots.put_in(none)
+  lots.record(peak, is_collapse: true)
+  expect lots.join(full) fails :no_room
+  expect lots.in_press is none and lots.names().size == 100 and lots.specimens("1").size == 100
+
+  lots.join("2")
+  expect lots.states("2") == [:untested, :collapsed]
+}

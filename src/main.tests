@@ -598,6 +598,66 @@ test "the lots can be used while the press is busy or overloaded, and never move
   })
 }
 
+test "a carton joins with its strength up to its first collapse, and not with its latest result" {
+  with_server(speed: 1000, scenario: () => {
+    _ = outcome_of("ramp position 4 at 12.7")
+    collapse = outcome_of("threshold=5 ramp position 50 at 12.7")
+    expect collapse.contains(" ending=collapse ")
+      and collapse.contains(" peak=1797.077 peak_deflection=5.610993 ")
+    expect has_force(crush(), "peak", 3000.0)
+    expect send("a", "join A") == "ok specimen=1"
+    line = "1 collapsed 2 1797.077 5.610993"
+    expect specimen_line("A", 1) == line
+
+    _ = crush()
+    expect send("a", "forget A") == "ok" and send("a", "join B") == "ok specimen=1"
+    expect specimen_line("B", 1) == line
+  })
+}
+
+test "a new carton doesn't join with the last one's result" {
+  with_server(speed: 1000, scenario: () => {
+    expect crush().contains(" ending=collapse ")
+    expect put_in("mailer") == "ok" and send("a", "join A") == "ok specimen=1"
+    expect specimen_line("A", 1) == "1 untested none none none"
+  })
+}
+
+// Sends a line a second into a test on a crate. It returns the reply, and then all that the press
+// shows a second later.
+fn after_sending(line: Str, plan: Str) -> (Text, List<Text>) {
+  var reply = "", shown = List<Text>()
+  with_server(() => {
+    expect put_in("crate slack=0") == "ok"
+    _ = send("a", "run {plan}")
+    wait(1s)
+    reply = send("b", line)
+    wait(1s)
+    shown = ["status", "result", "samples 0 1000"].map(query => send("a", query))
+  })
+
+  (reply, shown)
+}
+
+test "a carton can join while the press is busy or overloaded, and the press carries on the same" {
+  (plan, state) = each(
+    ("ramp position 2 at 1", " state=testing "),
+    ("ramp position 50 at 600", " overload=true "),
+  )
+  (reply, shown) = after_sending("join A", plan)
+  expect reply == "ok specimen=1" and shown[0].contains(state)
+  expect shown == after_sending("status", plan).1
+}
+
+test "when clients join lots at once, only one gets the carton" {
+  with_server(() => {
+    replies = simulate(only: [], () => tasks.map_index(3, i => send("{i}", "join {i}")))
+    winner = replies.find("ok specimen=1") else panic("no client got the carton")
+    expect replies.count(reply => reply.starts_with("error in_lot: ")) == 2
+    expect send("a", "lots").lines() == ["ok count=1", "{winner}"]
+  })
+}
+
 // ## From cartons to stacks
 //
 // These eight parts run in order, on one server.

@@ -276,6 +276,8 @@ pub fn Press.load(edit self, design: Design, lot: LotName? = none) {
   @most_borne = proof_only(0)
 }
 
+pub fn Press.join(edit self, lot: LotName) { @lots.join(lot) }
+
 pub fn Press.set_excluded(edit self, label: Label, is_excluded: Bool) {
   claim identical(self, Press { ..old self, lots: @lots })
 

@@ -20,6 +20,7 @@ pub type Command =
   | reset
   | limit(Limit)
   | carton(Design, LotName?)
+  | join(LotName)
   | lots
   | specimens(LotName)
   | exclude(Label)
@@ -61,6 +62,7 @@ pub fn parse(line: [u8]) -> Command {
       :limit(Limit.of(decimal<Newtons>(force)) else fail BadLine.range("a limit is 1 to 10000 N"))
     }
     "carton" => parse_carton(words)
+    "join" => :join(parse_lot_alone(name, words))
     "lots" => without_arguments(:lots, words)
     "specimens" => :specimens(parse_lot_alone(name, words))
     "exclude" => :exclude(parse_label(name, words))

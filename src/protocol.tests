@@ -21,10 +21,11 @@ test "a lot's name is 1 to 32 ASCII letters, digits, - or _" {
   name: LotName = each("A", "7", "az-AZ_09", "abcdefghijklmnopqrstuvwxyz012345")
   expect parse("carton single-wall lot={name} dip=8") == :carton(carton.single_wall, name)
   expect parse("specimens {name}") == :specimens(name)
+  expect parse("join {name}") == :join(name)
 }
 
 test "any other name is refused" {
-  start: Str = each("carton mailer lot=", "specimens ", "forget ", "report ")
+  start: Str = each("carton mailer lot=", "specimens ", "forget ", "report ", "join ")
   name: Str = each("", "a.b", "a b", "a=b", "é", "abcdefghijklmnopqrstuvwxyz0123456")
   expect parse("{start}{name}") fails :syntax(_)
 }

@@ -8,6 +8,7 @@ pub table Refusal | reason: Str {
   too_early       | "that is past the next sample to be taken"
   no_lot          | "there is no lot with that name"
   no_specimen     | "the lot has no specimen with that number"
+  in_lot          | "the carton in the press is already in a lot"
   no_room         | "there is room for 100 lots of 100 specimens"
   too_few         | "a stack needs three collapsed or unbroken specimens"
 }

@@ -64,6 +64,10 @@ fn carry_out(edit connection: listener.Connection, command: Command) -> Text {
       press.load(design, lot)
       replies.carton(press.lots.in_press)
     })
+    :join(lot) => return shared_state.change(Bench, (press, _) => {
+      press.join(lot)
+      replies.carton(press.lots.in_press)
+    })
     :lots => return shared_state.read(Bench, press => replies.lots(press.lots.names()))
     :specimens(lot) => return read_lot(lot, replies.specimens)
     :exclude(label) => shared_state.change(Bench, (press, _) => press.set_excluded(label, true))

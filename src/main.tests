@@ -794,3 +794,85 @@ test "three lots go from cartons to stacks" {
     make_mistakes_and_fill_a_lot()
   })
 }
+
+// ## Joining a lot
+//
+// These seven parts run in order, on one server.
+
+fn join_before_a_crush() {
+  expect send("a", "join A") == "ok specimen=1"
+  expect send("a", "specimens A").lines() == ["ok count=1", "1 untested none none none"]
+  _ = crush()
+  expect specimen_line("A", 1) == "1 collapsed 1 2999.809 11.551236"
+}
+
+fn join_without_retracting() {
+  expect put_in("single-wall peak=2800") == "ok"
+  outcome = crush()
+  expect send("a", "join A") == "ok specimen=2"
+  expect specimen_line("A", 2) == "2 collapsed 2 2799.983 10.752068"
+  expect send("a", "result") == outcome and send("a", "status").contains(" position=13.216466 ")
+}
+
+fn join_after_retracting_but_only_once() {
+  expect put_in("single-wall peak=3300") == "ok"
+  _ = crush()
+  expect send("a", "retract") == "ok" and send("a", "wait 30").starts_with("ok state=idle ")
+  expect send("a", "join A") == "ok specimen=3"
+  expect send("a", "report A") == report_of_three and stack_of_a() == stack_of_six
+  for lot in ["A", "B"] { expect send("a", "join {lot}").starts_with("error in_lot: ") }
+  expect send("a", "lots").lines() == ["ok count=1", "A"]
+}
+
+fn mend_a_mistyped_lot() {
+  expect put_in("single-wall lot=a") == "ok specimen=1"
+  _ = outcome_of("ramp position 4 at 12.7")
+  expect send("a", "join A").starts_with("error in_lot: ")
+  expect send("a", "exclude a 1") == "ok" and send("a", "forget a") == "ok"
+  expect send("a", "join A") == "ok specimen=4"
+  expect specimen_line("A", 4) == "4 unbroken 4 952.336 3.904767"
+  expect stack_of_a() == "ok boxes=3 load=235.360 weakest=4"
+}
+
+fn join_while_overloaded() {
+  expect put_in("crate") == "ok" and crush().contains(" ending=overload ")
+  expect send("a", "join B") == "ok specimen=1"
+  expect specimen_line("B", 1) == "1 unbroken 5 10003.220 2.500644"
+  expect send("a", "status").contains(" overload=true ")
+}
+
+fn join_in_a_long_hold() {
+  expect put_in("crate slack=0") == "ok"
+  expect send("a", "run ramp position 0.6 at 60; hold position for 1000000").starts_with("ok ")
+  expect send("a", "status").contains(" force=2000.000 ")
+  expect send("a", "join B") == "ok specimen=2"
+  expect specimen_line("B", 2) == "2 untested none none none"
+  expect send("a", "status").starts_with("ok state=testing ")
+  expect send("a", "stop") == "ok" and specimen_line("B", 2) == "2 unbroken 6 2000.000 0.400000"
+}
+
+fn be_refused_and_join_another_lot() {
+  for number in 1..=100 { expect put_in("mailer lot=C") == "ok specimen={number}" }
+  expect send("a", "join C").starts_with("error in_lot: ")
+  for line in ["join", "join a.b", "join C D"] {
+    expect send("a", line).starts_with("error syntax: ")
+  }
+
+  expect put_in("mailer") == "ok"
+  _ = crush()
+  expect send("a", "join C").starts_with("error no_room: ")
+  expect send("a", "join D") == "ok specimen=1"
+  expect specimen_line("D", 1) == "1 collapsed 7 699.975 6.999669"
+}
+
+test "cartons join lots before, during and after their tests" {
+  with_server(speed: 100, scenario: () => {
+    join_before_a_crush()
+    join_without_retracting()
+    join_after_retracting_but_only_once()
+    mend_a_mistyped_lot()
+    join_while_overloaded()
+    join_in_a_long_hold()
+    be_refused_and_join_another_lot()
+  })
+}

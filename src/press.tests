@@ -174,6 +174,7 @@ type Move =
   | retract
   | exclude(Name, Few, Bool)
   | forget(Name)
+  | join(Name)
 
 type Depth = Int where 0 <= it <= 30
 type Few = Int where 1 <= it <= 3
@@ -215,6 +216,16 @@ fn Model.make(edit self, edit press: Press, move: Move) {
     :forget(name) => {
       press.forget(name.name)
       for index in @members(name.name) { @cartons[index].lot = none }
+    }
+    :join(name) => {
+      edit seen = @cartons[@cartons.size - 1]
+      if seen.lot is none {
+        expect press.join(name.lot()) succeeds
+        seen.lot = name.lot()
+        seen.is_excluded = false
+      } else {
+        expect press.join(name.lot()) fails :in_lot
+      }
     }
   }
 

@@ -32,7 +32,12 @@ pub type Lots {
   // excluded, since that mark belongs to a lot.
   pub readonly found: Specimen = Specimen(),
 }
-  claim if @in_press is some(label) { @specimen(label) is not none }
+  claim not @found.is_excluded
+  claim if @in_press is some(label) {
+    @specimen(label) is some(specimen)
+      and specimen.best == @found.best
+      and specimen.has_collapsed == @found.has_collapsed
+  }
 
 pub spec fn Lots.specimen(self, label: Label) -> Specimen? {
   (try @by_name.get(label.lot)).specimens.get(label.number - 1)
@@ -51,12 +56,12 @@ pub fn Lots.specimens(self, name: Str) -> read Specimens {
   (@by_name.get(name) else fail Refusal.no_lot).specimens
 }
 
-// Whether the carton in the press is a new, untested specimen of `lot`, or of no lot if that's
-// none, and every other specimen is as it was before.
-pub spec fn Lots.has_put_in(self, before: Lots, lot: LotName?) -> Bool {
+// Whether the carton in the press is a new specimen of `lot`, with what's been found of it, or of
+// no lot if that's none, and every other specimen is as it was before.
+pub spec fn Lots.has_added(self, before: Lots, lot: LotName?) -> Bool {
   @in_press?.lot == lot and every label: Label {
     if label == @in_press {
-      before.specimen(label) is none and @specimen(label) == Specimen()
+      before.specimen(label) is none and @specimen(label) == @found
     } else {
       @specimen(label) == before.specimen(label)
     }
@@ -66,14 +71,22 @@ pub spec fn Lots.has_put_in(self, before: Lots, lot: LotName?) -> Bool {
 // Takes note of a new carton in the press, which becomes its lot's next specimen.
 pub fn Lots.put_in(edit self, lot: LotName?) {
   claim if fails { identical(self, old self) }
-  claim if succeeds { @has_put_in(old self, lot) }
+  claim if succeeds { @has_added(old self, lot) and @found == Specimen() }
 
   @in_press = if lot is some(name) { @add(name, Specimen()) } else { none }
   @found = Specimen()
 }
 
+pub spec fn Lots.has_room(self, name: Str) -> Bool {
+  if @by_name.get(name) is some(lot) { lot.specimens.size < 100 } else { @by_name.size() < 100 }
+}
+
 // Makes the carton that's in the press the lot's next specimen, with all that's been found of it.
 pub fn Lots.join(edit self, lot: LotName) {
+  claim succeeds == (old @in_press is none and (old self).has_room(lot))
+  claim if fails { identical(self, old self) }
+  claim if succeeds { @has_added(old self, lot) and @found == old @found }
+
   if @in_press is not none { fail Refusal.in_lot }
   @in_press = @add(lot, @found)
 }
@@ -94,7 +107,7 @@ fn Lots.add(edit self, name: LotName, specimen: Specimen) -> Label {
 // Counts a test that has just ended, for the carton that's in the press.
 pub fn Lots.record(edit self, peak: Peak, is_collapse: Bool) {
   claim never panics
-  claim @in_press == old @in_press
+  claim @in_press == old @in_press and @found == (old @found).after(peak, is_collapse)
   claim every label: Label {
     spec was = (old self).specimen(label)
     @specimen(label) == if label == @in_press { was?.after(peak, is_collapse) } else { was }

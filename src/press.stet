@@ -6,7 +6,7 @@ import ./lots { Label, LotName, Lots }
 import ./refusal { Refusal }
 import ./run { Plan, Run }
 import ./samples { Buffer, Capacity, Sample }
-import ./specimen { Peak }
+import ./specimen { Peak, Specimen }
 import ./units { Force }
 
 pub shared port Bench = SharedState<Press>
@@ -72,13 +72,22 @@ pub type Press {
   claim every method except [load] { @most_borne == max(old @most_borne, @frame.force) }
   claim @frame.force <= @most_borne
   claim if @run is some(run) and run.ending is none { run.dips.peak <= @most_borne }
+  claim if @lots.found.best is some(peak) { peak.force <= @most_borne }
   claim if @lots.in_press is some(label) and @lots.specimen(label)?.best is some(peak) {
     peak.force <= @most_borne
   }
 
   // A test counts as it ends, however it ends, and only for the carton that it was run on. Nothing
   // else changes what's known of a specimen.
-  claim every method except [load, set_excluded, forget] {
+  claim every method except [load] {
+    if old @activity() is :testing and @run is some(run) and run.ending is some(ending) {
+      spec peak = Peak { test: @test_count, force: run.dips.peak, deflection: run.peak_deflection }
+      @lots.found == (old @lots.found).after(peak, is_collapse: ending is :collapse)
+    } else {
+      @lots.found == old @lots.found
+    }
+  }
+  claim every method except [load, join, set_excluded, forget] {
     @lots.in_press == old @lots.in_press and every label: Label {
       spec was = (old @lots).specimen(label)
       if label == @lots.in_press
@@ -106,6 +115,21 @@ pub type Press {
           now.best == was.best and now.has_collapsed == was.has_collapsed
         }
       }
+    }
+  }
+
+  // A carton is in one lot at most. Only the one in the press can become a specimen, and only while
+  // it's in no lot. It doesn't leave a lot unless its specimen there is gone.
+  claim every method except [load] {
+    every label: Label {
+      if (old @lots).specimen(label) is none and @lots.specimen(label) is not none {
+        old @lots.in_press is none and @lots.in_press == label
+      }
+    }
+  }
+  claim every method except [load] {
+    if old @lots.in_press is some(label) and @lots.in_press != label {
+      @lots.specimen(label) is none
     }
   }
 
@@ -267,7 +291,9 @@ pub fn Press.load(edit self, design: Design, lot: LotName? = none) {
   claim if fails { identical(self, old self) }
 
   // The new carton has borne nothing, and it's a new specimen if it's in a lot.
-  claim if succeeds { @most_borne == 0 and @lots.has_put_in(old @lots, lot) }
+  claim if succeeds {
+    @most_borne == 0 and @lots.found == Specimen() and @lots.has_added(old @lots, lot)
+  }
 
   @check_idle()
   if @frame.position > 0 { fail Refusal.not_raised }
@@ -276,7 +302,17 @@ pub fn Press.load(edit self, design: Design, lot: LotName? = none) {
   @most_borne = proof_only(0)
 }
 
-pub fn Press.join(edit self, lot: LotName) { @lots.join(lot) }
+pub fn Press.join(edit self, lot: LotName) {
+  // Joining never moves the press, and never changes a test, its result or its samples.
+  claim identical(self, Press { ..old self, lots: @lots })
+
+  // It works whatever the press is doing.
+  claim succeeds == (old @lots.in_press is none and (old @lots).has_room(lot))
+  claim if fails { identical(self, old self) }
+  claim if succeeds { @lots.has_added(old @lots, lot) }
+
+  @lots.join(lot)
+}
 
 pub fn Press.set_excluded(edit self, label: Label, is_excluded: Bool) {
   claim identical(self, Press { ..old self, lots: @lots })

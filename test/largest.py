@@ -1,7 +1,7 @@
 #!/usr/bin/env python3
 """Runs the built server at its largest sizes: top speed, the longest line, a million samples in
 the buffer, full pages, many readers at once, a rise that fills the stiffness gauge, and 100 lots of
-100 specimens."""
+100 specimens, both put in and joined."""
 import os
 import socket
 import statistics
@@ -127,6 +127,26 @@ def check_full_lots(client):
     assert client.ask("lots") == {"count": "0"}
 
 
+def check_full_joins(client):
+    """Fills every lot by joining, and then moves a crushed carton into the only room there is."""
+    names = [f"{number:032}" for number in range(100)]
+    for name in names:
+        for number in range(1, 101):
+            client.ask("carton mailer")
+            assert client.ask(f"join {name}".ljust(16384)) == {"specimen": str(number)}
+
+    for command in ["carton mailer", "run ramp position 50 at 12.7", "wait 30"]:
+        client.ask(command)
+    for name in [names[0], "another"]:
+        assert client.send(f"join {name}").startswith("error no_room: ")
+
+    client.ask(f"forget {names[0]}")
+    assert client.ask("join another") == {"specimen": "1"}
+    test = client.ask("result")["test"]
+    assert client.ask("specimens another") == {"count": "1"}
+    assert client.line() == f"1 collapsed {test} 699.975 6.999669"
+
+
 options = ["--listen", f"127.0.0.1:{PORT}", "--speed", "1000", "--buffer", str(BUFFER)]
 server = subprocess.Popen([os.environ["PROGRAM"], *options], stdout=subprocess.PIPE)
 try:
@@ -135,6 +155,7 @@ try:
     check_presets(Client())
     check_slow_rise(Client())
     check_full_lots(Client())
+    check_full_joins(Client())
 finally:
     server.terminate()
 assert server.wait(10) == 0

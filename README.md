@@ -68,6 +68,8 @@ On a new server, this crushes three cartons as lot `A`, and asks how high to sta
 
 So they stack six high. The five upper boxes weigh 588.399 N, and four times that is within the 2799.983 N that specimen 2 bore.
 
+If you leave off `lot=`, send `join A` at any time before you put in the next carton, and its crush still counts.
+
 ## The protocol
 
 A command is one line of up to 16 KB. Its reply is `ok …` or `error WORD: why`, and a refused command changes nothing. An unknown command or an overlong line also closes the connection, as does a minute of silence.
@@ -191,9 +193,12 @@ A dip is what the load cell shows in a push, so it includes a sound carton's rel
 - That force is where the carton went into the dip that it has been in ever since. It's a reading of the test's own curve, plus at most 1 N that was still lost from before.
 - A buckle is only reported as the force rises back to within 1 N of it, or beyond. It's as deep as a dip was, and never changes afterward.
 
-**Lots and stacks (12, 13)**
-- A test counts as it ends, however it ends, and only for the specimen that's in the press. The carton can't be changed during a test, and a new one is an untested specimen, or in no lot. One that's refused changes nothing.
+**Lots and stacks (12 to 15)**
+- A test counts as it ends, however it ends, and only for the carton that's in the press. The carton can't be changed during a test, and a new one is an untested specimen, or in no lot. One that's refused changes nothing.
 - A specimen's strength is the highest peak of its ended tests up to its first collapse, from the earliest test on a tie. It's never more than the load cell has read on that very carton, and it never changes once the specimen has collapsed or left the press.
+- The carton in the press can join a lot just when it's in none and there's room, whatever the press is doing. It becomes a new, included specimen, with the state and strength that its own ended tests give it, even those from a lot that was forgotten.
+- Joining changes no other specimen, and nothing about the press, its test, the result or the samples. A join that's refused changes nothing at all.
+- A carton is in one lot at most. It only becomes a specimen while it's in no lot, and only leaves a lot once its specimen there is gone.
 - Excluding or including changes only that specimen's mark, and forgetting removes only that lot. None of them touches the press or its test.
 - A lot gives a stack just when it has three collapsed or unbroken specimens that aren't excluded. The exact bottom load, times the factor, is within the strength of every one of them, and one more box would be too much for the weakest. `weakest` is the first with the lowest strength, and `load` is the exact load to the nearest 0.001 N.
 
@@ -206,6 +211,6 @@ A dip is what the load cell shows in a push, so it includes a sound carton's rel
 - The control loop's rates and smooth changes of mode, and that a test follows its steps in order, gets to the end of each ramp and times each hold. So is backing off by running a test on an overloaded press.
 - That the force's lag behind creep stays within the 1 N that's allowed for it.
 - Which force a buckle of 1 N or less is said to have fallen from.
-- The order of lots, the numbers of specimens, and the room for them.
+- The order of lots, the numbers of specimens, and the room for a `carton`. So is which error a refused `join` gives.
 - A lot's report, apart from the rounding of its mean and of its square root, which is proved.
 - Keeping time, and all of the protocol, including that each command reaches the right rule and that replies show the right numbers.

@@ -153,35 +153,39 @@ The press only knows a carton by its curve, so the speed that you choose matters
 
 ## What's proved
 
-The proofs cover the press, from a parsed command to the figures that it keeps. The numbers are those of the rules in NOTES.md.
+The proofs cover the press and the figures that it keeps. Getting your command to the right rule, carton or lot, and the answer back to you, is only tested. The numbers are those of the rules in NOTES.md. A *tick* is the 0.01 s from one reading to the next.
 
 **Overload and backing off (1, 2, 11)**
 - Once it reads a force over the limit that you set, the press goes no further down until it's reset. A test that overloads the press ends in that same tick.
 - A force ramp, cycle or hold whose load is within the limit never trips the overload, on any carton. That it gets to such a load, and that the press stays within the limit as it stands still afterward, is only tested.
-- The press never refuses to retract, and then rises at full speed until it's at the top or is stopped. An overload never holds back an upward move.
-- While it's overloaded, the load that a test aims for is never over 1 N above the force, so a reset causes no jolt.
+- The press never refuses to retract, and then rises at full speed until it's at the top or is stopped. The overload stop never blocks the crosshead from rising. That an overloaded press will run a test that backs off is only tested.
+- While the press is overloaded, a test never aims for more than 1 N above the present force, so a reset causes no jolt.
 - An idle press that isn't overloaded takes any plan.
 
 **Collapse (3, 4)**
-- A carton *gives way* when the crosshead comes down on it at 1.8 mm/min or more, and its force doesn't rise. That force really is the most that it can bear there, so relaxing is never taken for it.
-- A test only ends in a collapse if its last force is below its peak by at least the chosen threshold. The carton has to be giving way too, or else its dip has to be that deep.
-- A dip only grows by force that's lost while the press pushes. The ticks that count as pushing or as unloading are just those that NOTES.md lists.
-- No dip grows as the crosshead rises, in a position hold, or while the force keeps up with a ramp that eases it off.
-- All the force that's lost in a push counts, and is carried over to the next, apart from up to 1 N if the push ends on its load. Of a dip that was over 1 N, at most 1 N is left once the force is back where it began.
+
+A *dip* is force that's lost while the press pushes. A carton *gives way* when the crosshead comes down on it at 1.8 mm/min or more, and its force doesn't rise.
+- A test only ends in a collapse if its last force is below its peak by at least your threshold. The carton also has to be giving way, or to have a dip that deep.
+- A carton that gives way really can bear no more at that deflection. It isn't just relaxing.
+- A dip only grows while the press pushes, and NOTES.md says just when that is. So none grows as the crosshead rises, in a position hold, or while the force follows a ramp that eases it off.
+- Losses add up from one push to the next. Only a loss of up to 1 N is dropped, if a force step's push ends within 1 N of its load.
+- Once the force is back where a dip began, at most 1 N of that dip still counts.
 - A test ends in the tick that its dip reaches the threshold, or that its carton gives way that far below the peak. The crosshead then stays where it is until the next test or retraction, and the result doesn't change.
 
-A dip is what the load cell shows in a push, so it includes a sound carton's relaxing under a very slow one. Strength that creep takes under a lighter load, or while the press stands still, only counts once the carton gives way. So a slower crush can miss it, as described above.
+It isn't proved that a dip means damage, either for a collapse or for a buckle. A sound carton's relaxing can count as a dip under a very slow ramp. It can also add up over thousands of short position cycles, even well above 1.8 mm/min, which is a bug that REVIEWS.md describes.
+
+Nor is it proved that all damage shows as a dip. Strength that creep takes under a lighter load, or while the press stands still, only counts once the carton gives way. So a slow crush can miss a collapse, and a buckle that the carton crept through can go unreported.
 
 **Ramps and holds (10)**
 - A test only moves on from a ramp when it's at the target position, or within 1 N of the target force.
-- From start to end, a force hold's load is that of the force step before it. If it opens a test or follows a position step, its load is the force that it began with. That the press then keeps to that load, and that a split hold gives the same curve and result, is only tested.
+- A force hold aims for the load of the force step before it, from start to end. If it opens a test or follows a position step, it aims for the force that it began with. That the press really keeps to that load, and that a split hold gives the same curve and result, is only tested.
 
 **Samples (5)**
 - A test takes one sample at each interval and one when it ends by itself, with that tick's readings. Nothing else adds one.
 - The buffer gives back the samples that were put in it, in order. It skips only those that no longer fit, and counts them exactly.
 
 **Deflection and dents (6, 7)**
-- The deflection is the position less 1 mm for each 10,000 N, and the carton really gives the force that's read within 2 nm of it. Each sample has that figure, and `peak_deflection` has it from the first tick that read the peak.
+- The deflection is the position less 1 mm for each 10,000 N. That's within 2 nm of how far the carton is really squeezed. Each sample has that figure, and `peak_deflection` has it from the first tick that read the peak.
 - A carton's dent never shrinks, and the carton doesn't touch a plate that's above it.
 
 **Stiffness (8)**
@@ -189,9 +193,9 @@ A dip is what the load cell shows in a push, so it includes a sound carton's rel
 - It's never over 0.1% steeper than the carton. That it isn't too soft either is only tested. Creep makes a rise under a heavy load read soft, by 5% for a damp box that's near its peak at 12.7 mm/min, and by more if it's slower.
 
 **Buckles (9)**
-- A test has a buckle to report once a dip of over 1 N and at least 1% has come back to within 1 N of the force that it fell from.
-- That force is where the carton went into the dip that it has been in ever since. It's a reading of the test's own curve, plus at most 1 N that was still lost from before.
-- A buckle is only reported as the force rises back to within 1 N of it, or beyond. It's as deep as a dip was, and never changes afterward.
+- If a dip is over 1 N and at least 1% of the peak, and the force then gets back to within 1 N of where it fell from, the test reports a buckle.
+- A buckle is only reported once the force rises back that far, and it never changes afterward.
+- `buckle` is within 1 N of the test's own reading where the dip began, and `buckle_dip` is a depth that a dip really reached.
 
 **Lots and stacks (12 to 15)**
 - A test counts as it ends, however it ends, and only for the carton that's in the press. The carton can't be changed during a test, and a new one is an untested specimen, or in no lot. One that's refused changes nothing.
@@ -200,17 +204,19 @@ A dip is what the load cell shows in a push, so it includes a sound carton's rel
 - Joining changes no other specimen, and nothing about the press, its test, the result or the samples. A join that's refused changes nothing at all.
 - A carton is in one lot at most. It only becomes a specimen while it's in no lot, and only leaves a lot once its specimen there is gone.
 - Excluding or including changes only that specimen's mark, and forgetting removes only that lot. None of them touches the press or its test.
-- A lot gives a stack just when it has three collapsed or unbroken specimens that aren't excluded. The exact bottom load, times the factor, is within the strength of every one of them, and one more box would be too much for the weakest. `weakest` is the first with the lowest strength, and `load` is the exact load to the nearest 0.001 N.
+- A lot gives a stack just when it has at least three collapsed or unbroken specimens that aren't excluded.
+- The exact bottom load, times the factor, is within the strength of every such specimen, and one more box would be too much for the weakest. `weakest` is the first with the lowest strength, and `load` is the exact load to the nearest 0.001 N.
 
 **Crashes**
 - No arithmetic or index in this program's own code can fail, apart from counters and a test's clock, which would need thousands of years. Those are checked at run time, as is that each step of a plan has something to do.
 
 ## What's only tested
 
+- That an idle, raised press accepts a `carton`, and really puts in a fresh one with the properties that you gave. The proofs are about whichever carton is in the press.
 - The shapes of the cartons' curves, and their creep.
-- The control loop's rates and smooth changes of mode, and that a test follows its steps in order, gets to the end of each ramp and times each hold. So is backing off by running a test on an overloaded press.
+- The control loop's rates and smooth changes of mode, and that a test follows its steps in order, gets to the end of each ramp and times each hold.
 - That the force's lag behind creep stays within the 1 N that's allowed for it.
 - Which force a buckle of 1 N or less is said to have fallen from.
 - The order of lots, the numbers of specimens, and the room for a `carton`. So is which error a refused `join` gives.
 - A lot's report, apart from the rounding of its mean and of its square root, which is proved.
-- Keeping time, and all of the protocol, including that each command reaches the right rule and that replies show the right numbers.
+- Keeping time, and all of the protocol, including that replies show the right numbers and states.

@@ -876,3 +876,68 @@ test "cartons join lots before, during and after their tests" {
     be_refused_and_join_another_lot()
   })
 }
+
+// ## Stopping, cycling and standing still
+//
+// These parts run in order, on one server.
+
+const crush_behind_a_wait =
+  "run ramp force 1000 at 100; hold force for 36000\nwait 600\nrun ramp position 50 at 12.7"
+
+// Whether the connection is told that its wait was interrupted, and is then closed with no more
+// said.
+fn is_interrupted(connection: Str) -> Bool {
+  reply = write_bytes(connection, "", 1ms)
+  reply.bytes() == "error interrupted: another client stopped or retracted the press\n"
+    and reply.is_closed()
+}
+
+fn stop_with_a_crush_queued() {
+  expect put_in("single-wall") == "ok"
+  expect send("a", crush_behind_a_wait) == "ok test=1 first=0"
+  while not has_force(send("b", "status"), "force", 1000.0) {}
+  stopped = send("b", "stop\nstatus")
+  expect stopped.starts_with("ok\nok state=idle ") and is_interrupted("a")
+
+  wait(1s)
+  status = send("b", "status")
+  expect status.starts_with("ok state=idle ")
+    and field(status, "position") == field(stopped, "position")
+  outcome = send("b", "result")
+  expect outcome.starts_with("ok test=1 ending=stopped step=2 ")
+
+  close("a")
+  expect send("a", "result") == outcome and (last_sampled_force() - 1000.0).abs() <= 1.0
+}
+
+fn retract_with_a_crush_queued_by_a_client_that_left() {
+  expect put_in("single-wall") == "ok"
+  expect send("a", crush_behind_a_wait).starts_with("ok test=2 ")
+  close("a")
+  while not has_force(send("b", "status"), "force", 1000.0) {}
+  expect send("b", "retract") == "ok"
+  expect send("b", "wait 30").starts_with("ok state=idle position=0.000000 ")
+
+  wait(1s)
+  expect send("b", "status").starts_with("ok state=idle position=0.000000 ")
+  expect send("b", "result").starts_with("ok test=2 ending=stopped ")
+}
+
+fn stop_and_start_another_test() {
+  expect send("a", "run hold position for 1000000\nwait 600").starts_with("ok test=3 ")
+  expect send("b", "stop\nrun hold position for 1000000").starts_with("ok\nok test=4 ")
+  expect is_interrupted("a")
+
+  close("a")
+  expect send("a", "wait 1").starts_with("ok state=testing ")
+  expect send("b", "result").starts_with("ok test=4 ending=none ") and send("b", "stop") == "ok"
+  expect send("a", "wait 1").starts_with("ok state=idle ")
+}
+
+test "the press is stopped, cycled and left standing without harm to a carton or its figures" {
+  with_server(speed: 100, scenario: () => {
+    stop_with_a_crush_queued()
+    retract_with_a_crush_queued_by_a_client_that_left()
+    stop_and_start_another_test()
+  })
+}

@@ -313,6 +313,73 @@ test "a client can back the press off in the middle of a test that another is wa
   })
 }
 
+// Whether the connection is told that its wait was interrupted, and is then closed with no more
+// said.
+fn is_interrupted(connection: Str) -> Bool {
+  reply = write_bytes(connection, "", 1ms)
+  reply.bytes() == "error interrupted: another client stopped or retracted the press\n"
+    and reply.is_closed()
+}
+
+// What a client has done by the time that another halts the press.
+type Bystander = is_waiting | has_left_waiting | has_timed_out | is_silent
+type Halt = stop | retract
+type Pause = Int where 0 <= it <= 1000
+
+test "halting a busy press drops what's queued behind each wait, and touches no other client" (
+  bystanders: [Bystander; 3],
+  is_retracting: Bool,
+  halt: Halt,
+  starts_another: Bool,
+  milliseconds: Pause,
+) {
+  with_server(speed: 1, scenario: () => {
+    // Each bystander queues a `forget` of its own lot, which works whatever the press is doing.
+    for i in 0..bystanders.size { expect send("a", "carton mailer lot={i}").starts_with("ok ") }
+    _ = outcome_of("threshold=100 ramp position 50 at 600")
+    _ = send("a", if is_retracting { "retract" } else { "run hold position for 1000" })
+    for i, bystander in bystanders {
+      seconds = if bystander is :has_timed_out { 1 } else { 600 }
+      queued = if bystander is :is_silent { "" } else { "\nwait {seconds}\nforget {i}" }
+      expect send("{i}", "status{queued}").starts_with("ok ")
+      if bystander is :has_left_waiting { close("{i}") }
+    }
+
+    wait(1s + Duration.from_ms(milliseconds))
+    another = if starts_another { "\nstop\nrun hold position for 1" } else { "" }
+    expect send("a", "{halt.name}{another}").starts_with("ok")
+    for i, bystander in bystanders {
+      if bystander is :is_waiting { expect is_interrupted("{i}") }
+    }
+
+    // The halt's own connection waits as usual, and then so do the others that are left.
+    expect send("a", "wait 30").starts_with("ok state=idle ")
+    for i, bystander in bystanders {
+      is_forgotten = not send("a", "lots").lines().has("{i}")
+      expect is_forgotten == (bystander is :has_timed_out)
+      if bystander is :has_timed_out | :is_silent {
+        expect send("{i}", "wait 1").lines().last()?.starts_with("ok state=idle ") == true
+      }
+    }
+  })
+}
+
+test "a wait isn't interrupted when a test ends by itself, whatever another client does next" {
+  next = each("stop", "retract", "run hold position for 1000")
+  (first, second) = each(("b", "c"), ("c", "b"))
+  with_server(() => {
+    _ = send("a", "run ramp position 1 at 6")
+    for client in [first, second] {
+      _ = send(client, "status\nwait 30\n{if client == "b" { next } else { "lots" }}")
+    }
+
+    wait(1s)
+    reply = write_bytes("c", "", 1ms)
+    expect reply.bytes().starts_with("ok state=") and reply.bytes().ends_with("\nok count=0\n")
+    expect not reply.is_closed()
+  })
+}
+
 test "an overload stops the press, which can be backed off and reset" {
   with_server(() => {
     expect send("a", "limit 1000") == "ok"
@@ -883,14 +950,6 @@ test "cartons join lots before, during and after their tests" {
 
 const crush_behind_a_wait =
   "run ramp force 1000 at 100; hold force for 36000\nwait 600\nrun ramp position 50 at 12.7"
-
-// Whether the connection is told that its wait was interrupted, and is then closed with no more
-// said.
-fn is_interrupted(connection: Str) -> Bool {
-  reply = write_bytes(connection, "", 1ms)
-  reply.bytes() == "error interrupted: another client stopped or retracted the press\n"
-    and reply.is_closed()
-}
 
 fn stop_with_a_crush_queued() {
   expect put_in("single-wall") == "ok"

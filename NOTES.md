@@ -1,7 +1,7 @@
 # Notes
 
 ## Open questions
-None.
+- Should a `stop` or `retract` that finds the press idle interrupt a `wait` too? It doesn't, as the ticket's rule has it. That matters if it comes just as a test ends by itself, say from behind a `wait` of its own. Another client's `wait` may not have answered yet. It then lasts out any retraction, and its queued lines are carried out.
 
 ## Rules that must always hold
 1. Once the force is over the limit, the press goes no further down until I reset it.
@@ -19,6 +19,7 @@ None.
 13. A test only counts for the carton that it was run on, and a collapsed specimen's strength never changes.
 14. Joining never moves the press, and never changes a test, its result or its samples.
 15. A carton is in one lot at most.
+16. Once I stop or retract a press that's testing or retracting, nothing that was queued behind another client's `wait` is carried out.
 
 ## Other rules
 - Anyone who reaches the port may drive the press.

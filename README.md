@@ -72,7 +72,7 @@ If you leave off `lot=`, send `join A` at any time before you put in the next ca
 
 ## The protocol
 
-A command is one line of up to 16 KB. Its reply is `ok …` or `error WORD: why`, and a refused command changes nothing. An unknown command or an overlong line also closes the connection, as does a minute of silence.
+A command is one line of up to 16 KB. Its reply is `ok …` or `error WORD: why`, and a refused command changes nothing. An unknown command, an overlong line or an interrupted `wait` also closes the connection, as does a minute of silence.
 
 Lengths are in mm, forces in N and times in simulated seconds. The *position* is how far the crosshead has come down, and the *deflection* is that less the frame's flex. Both are 0 at the top of a new carton.
 
@@ -88,6 +88,10 @@ Lengths are in mm, forces in N and times in simulated seconds. The *position* is
 | `retract` | Ends any test, and backs off to the top. It's never refused. |
 | `limit NEWTONS` | Sets the force above which the press is overloaded (1 to 10,000). A force step may ask for the limit itself. The press has to be idle. |
 | `reset` | Clears an overload, once the force is within the limit. |
+
+When `stop` or `retract` finds the press testing or retracting, every other connection that's in `wait` gets `error interrupted: …` at once, and is closed. None of its later lines is carried out, even if someone starts a new test straight away. It can reconnect for the result and the samples.
+
+*Connections that aren't in `wait` are untouched.* So a client that polls `status`, or whose `wait` has just ended, can still start a test right after your `stop`. A `stop` or `retract` that finds the press idle interrupts no one.
 
 ### Tests
 
@@ -206,6 +210,10 @@ Nor is it proved that all damage shows as a dip. Strength that creep takes under
 - Excluding or including changes only that specimen's mark, and forgetting removes only that lot. None of them touches the press or its test.
 - A lot gives a stack just when it has at least three collapsed or unbroken specimens that aren't excluded.
 - The exact bottom load, times the factor, is within the strength of every such specimen, and one more box would be too much for the weakest. `weakest` is the first with the lowest strength, and `load` is the exact load to the nearest 0.001 N.
+
+**Stopping (16)**
+- The press counts an interruption just when a `stop` or `retract` finds it testing or retracting, and nothing else changes that count.
+- Once a connection's `wait` has ended as `interrupted`, none of its commands is carried out. That each `wait` notices an interruption, and does so at once, is only tested.
 
 **Crashes**
 - No arithmetic or index in this program's own code can fail, apart from counters and a test's clock, which would need thousands of years. Those are checked at run time, as is that each step of a plan has something to do.

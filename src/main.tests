@@ -301,15 +301,16 @@ test "any client can stop a test" {
 test "a client can back the press off in the middle of a test that another is waiting for" {
   with_server(() => {
     _ = send("a", "run ramp force 1000 at 5000; hold force for 1000")
-    (status, retracted) = tasks.all(
+    (waited, retracted) = tasks.all(
       () => send("a", "wait 30"),
       () => {
         wait(1s)
         send("b", "retract")
       },
     )
-    expect retracted == "ok" and status.starts_with("ok state=idle position=0.000000 ")
-    expect send("a", "result").starts_with("ok test=1 ending=stopped step=2 ")
+    expect retracted == "ok" and waited.starts_with("error interrupted: ")
+    expect send("b", "wait 30").starts_with("ok state=idle position=0.000000 ")
+    expect send("b", "result").starts_with("ok test=1 ending=stopped step=2 ")
   })
 }
 

@@ -10,7 +10,8 @@ pub type Speedup = Int where 1 <= it <= 1000
 // After a stall, the press catches up this many ticks at a time, and clients get a turn in between.
 const max_batch = 10_000
 
-pub const press_is_idle: tasks.Notify = tasks.Notify.new()
+// Wakes the clients that are in `wait`, when the press is idle or may have been interrupted.
+pub const wait_may_be_over: tasks.Notify = tasks.Notify.new()
 
 // Runs until it's canceled.
 pub fn keep_time(speedup: Speedup) {
@@ -21,7 +22,7 @@ pub fn keep_time(speedup: Speedup) {
     batch = min(due - done, max_batch)
     shared_state.change(Bench, (press, tx) => {
       for _ in 0..batch { press.tick() }
-      if press.activity() is :idle { tx.wake_all(press_is_idle) }
+      if press.activity() is :idle { tx.wake_all(wait_may_be_over) }
     })
 
     done += batch

@@ -19,6 +19,9 @@ pub type Press {
   pub readonly lots: Lots = Lots(),
   pub readonly test_count: Size = 0,
 
+  // How many tests and retractions have been cut short by a `stop` or a `retract`.
+  pub readonly interruptions: Size = 0,
+
   // The test that's running, or else the last one.
   pub readonly run: Run? = none,
   is_retracting: Bool = false,
@@ -61,6 +64,9 @@ pub type Press {
   }
 
   claim every method except [start] { @test_count == old @test_count }
+
+  // Nothing else counts as an interruption, and none is forgotten when the next test starts.
+  claim every method except [stop, retract] { @interruptions == old @interruptions }
 
   // Samples are only taken as time passes in a test.
   claim every method except [tick] { @samples.history == old @samples.history }
@@ -256,7 +262,9 @@ pub fn Press.start(edit self, take plan: Plan) {
 
 pub fn Press.stop(edit self) {
   claim @activity() is :idle and @frame.position == old @frame.position
+  claim @interruptions == old @interruptions + if old @activity() is :idle { 0 } else { 1 }
 
+  if @activity() is not :idle { @interruptions += 1 }
   if edit @run is some(run) and run.ending is none {
     run.stop()
     record_test(edit @lots, @test_count, run)
@@ -268,6 +276,7 @@ pub fn Press.stop(edit self) {
 pub fn Press.retract(edit self) {
   // Backing off is never refused.
   claim @activity() is :retracting
+  claim @interruptions == old @interruptions + if old @activity() is :idle { 0 } else { 1 }
 
   @stop()
   @is_retracting = true

@@ -2,6 +2,7 @@
 
 pub table Refusal | reason: Str {
   busy            | "wait for the press, or stop it"
+  interrupted     | "another client stopped or retracted the press"
   overload        | "back off until the force is within the limit, and then reset"
   not_raised      | "retract the press before changing the carton"
   no_test         | "no test has been run"

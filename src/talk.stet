@@ -5,7 +5,7 @@ import tasks
 import server/listener
 import ./lots { Specimens }
 import ./pace
-import ./press { Bench }
+import ./press { Bench, Press }
 import ./protocol { Command }
 import ./refusal { Refusal }
 import ./replies
@@ -22,6 +22,9 @@ pub const options: listener.Options = listener.Options {
 }
 
 pub fn handle_connection(edit connection: listener.Connection) {
+  // Nothing that was queued behind an interrupted wait is carried out.
+  claim before carry_out { wait_for_press never failed Refusal.interrupted }
+
   loop {
     connection.mark_idle()
     line = connection.read_line(max_line_size)
@@ -33,7 +36,11 @@ pub fn handle_connection(edit connection: listener.Connection) {
       continue
     }
 
-    reply = carry_out(edit connection, command) catch Refusal(refusal) { replies.refused(refusal) }
+    reply = carry_out(edit connection, command) catch Refusal(refusal) {
+      if refusal is :interrupted { return connection.send(replies.refused(refusal)) }
+      replies.refused(refusal)
+    }
+
     connection.send(reply)
   }
 }
@@ -56,8 +63,8 @@ fn carry_out(edit connection: listener.Connection, command: Command) -> Text {
       page = shared_state.read(Bench, press => press.samples.page(from, most))
       return replies.page(page else fail Refusal.too_early)
     }
-    :stop => shared_state.change(Bench, (press, _) => press.stop())
-    :retract => shared_state.change(Bench, (press, _) => press.retract())
+    :stop => interrupt(Press.stop)
+    :retract => interrupt(Press.retract)
     :reset => shared_state.change(Bench, (press, _) => press.reset())
     :limit(limit) => shared_state.change(Bench, (press, _) => press.set_limit(limit))
     :carton(design, lot) => return shared_state.change(Bench, (press, _) => {
@@ -84,23 +91,42 @@ fn carry_out(edit connection: listener.Connection, command: Command) -> Text {
 
 fn status() -> Text { shared_state.read(Bench, press => replies.status(press)) }
 
+fn interrupt(halt: pure fn(edit Press)) {
+  shared_state.change(Bench, (press, tx) => {
+    halt(edit press)
+    tx.wake_all(pace.wait_may_be_over)
+  })
+}
+
 fn read_lot<E>(name: Str, reply: pure fn(Specimens) -> Text fails E) -> Text {
   shared_state.read(Bench, press => reply(press.lots.specimens(name)))
 }
 
 // Waits until the press has finished what it's doing, even if another client then starts a test.
+// It fails if another client cuts that short.
 fn wait_for_press(edit connection: listener.Connection, timeout: Duration) {
   deadline = Clock.monotonic() + timeout
-  test_count = shared_state.read(Bench, press => press.test_count)
+  (test_count, interruptions) =
+    shared_state.read(Bench, press => (press.test_count, press.interruptions))
   connection.flush()
 
   // A shutdown doesn't end `wait_for`, so wait for a second at a time.
   while Clock.monotonic() < deadline and not listener.is_draining() and not tasks.is_canceled() {
-    waited = connection.wait_for(pace.press_is_idle, min(deadline - Clock.monotonic(), 1s), () => {
-      shared_state.read(Bench, press => press.activity() is :idle or press.test_count > test_count)
+    slice = min(deadline - Clock.monotonic(), 1s)
+    waited = connection.wait_for(pace.wait_may_be_over, slice, () => {
+      shared_state.read(Bench, press => {
+        press.activity() is :idle
+          or press.test_count > test_count
+          or press.interruptions > interruptions
+      })
     })
 
-    if waited is :condition_met { return }
+    if waited is :condition_met { break }
+  }
+
+  // This comes last, so that an interruption counts even if the time ran out as well.
+  if shared_state.read(Bench, press => press.interruptions > interruptions) {
+    fail Refusal.interrupted
   }
 }
 

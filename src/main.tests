@@ -994,10 +994,55 @@ fn stop_and_start_another_test() {
   expect send("a", "wait 1").starts_with("ok state=idle ")
 }
 
+fn cycle_a_relaxing_specimen_and_crush_it() {
+  expect put_in("damp stiffness=3000 dip=0 lot=A") == "ok specimen=1"
+  var outcome = outcome_of("interval=100 cycle position 2.6 2.499999 at 600 times 20000")
+  expect outcome.contains(" ending=completed ") and outcome.ends_with(no_buckle)
+  expect specimen_line("A", 1) == "1 unbroken 5 1217.392 2.478261"
+
+  outcome = crush()
+  expect has_force(outcome, "peak", 1256.0)
+  expect specimen_line("A", 1).starts_with("1 collapsed 6 {field(outcome, "peak").to_fixed(3)} ")
+}
+
+fn cycle_without_a_collapse() {
+  expect put_in("damp dip=0") == "ok"
+  expect outcome_of("threshold=2 cycle position 7 6.99 at 59.9 times 5000")
+    .contains(" ending=completed ")
+  expect has_force(crush(), "peak", 1490.0)
+
+  expect put_in("damp dip=0") == "ok"
+  expect outcome_of("cycle position 6.5 6.499999 at 600 times 50000").contains(" ending=completed ")
+}
+
+fn cycle_and_find_only_a_real_buckle() {
+  plan = "cycle position 6 5.99 at 59.9 times 5000; ramp position 50 at 12.7"
+  expect put_in("damp dip=0") == "ok"
+  var outcome = outcome_of(plan)
+  expect outcome.contains(" ending=collapse step=2 ") and outcome.ends_with(no_buckle)
+  expect has_force(outcome, "peak", 1499.86)
+
+  expect put_in("damp") == "ok"
+  outcome = outcome_of(plan)
+  expect 995.0 <= field(outcome, "buckle") <= 1000.0
+    and 45.0 <= field(outcome, "buckle_dip") <= 50.0
+}
+
+fn cycle_to_a_real_collapse() {
+  expect put_in("single-wall") == "ok"
+  outcome = outcome_of("cycle position 16 10 at 59.9 times 5")
+  expect outcome.contains(" ending=collapse step=1 time=14.22 ")
+  expect has_force(outcome, "peak", 2999.57) and has_force(outcome, "buckle", 1799.91)
+}
+
 test "the press is stopped, cycled and left standing without harm to a carton or its figures" {
   with_server(speed: 100, scenario: () => {
     stop_with_a_crush_queued()
     retract_with_a_crush_queued_by_a_client_that_left()
     stop_and_start_another_test()
+    cycle_a_relaxing_specimen_and_crush_it()
+    cycle_without_a_collapse()
+    cycle_and_find_only_a_real_buckle()
+    cycle_to_a_real_collapse()
   })
 }

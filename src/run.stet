@@ -175,6 +175,12 @@ pub fn Run.tick(edit self, edit frame: Frame) {
   // A carton is only said to give way if it really can bear no more.
   claim if @dips.is_giving_way { frame.is_at_strength(old frame.carton) }
 
+  // Relaxing is never a dip in a position ramp of 1.8 mm/min or more, however short. There, a dip
+  // only grows if the carton really can bear no more.
+  claim if old @servo.leg is :ramp_position(_, speed) and speed >= 1.8 {
+    @dips.dip() <= old @dips.dip() or frame.is_at_strength(old frame.carton)
+  }
+
   // A collapse ends the test in its own tick. It's called one, unless the press is overloaded.
   claim if @dips.has_collapsed() {
     @ending == :collapse or (@ending == :overload and frame.is_overloaded)

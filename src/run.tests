@@ -452,3 +452,66 @@ test "neither unloading nor the collapse is ever a buckle" (moves: [Move; 8]) {
   run = run_with(Design { ..single_wall, dip: 0 }, steps + moves.map(move => move.step()) + [crush])
   expect run.ending == :collapse and run.dips.first_buckle is none
 }
+
+type BriskSpeed = servo.Speed where it >= 1.8
+type FullTicks = Int where 0 <= it <= 2
+type Nanometres = Int where 1 <= it <= 400
+
+// A position ramp that takes a few full ticks, and a last one that goes next to nowhere.
+data Nudge { speed: BriskSpeed, ticks: FullTicks, rest: Nanometres }
+
+fn Nudge.distance(self) -> Mm {
+  Mm.units(@speed.units * 1000 * @ticks / units.ticks_per_minute + @rest)
+}
+
+test "a carton that only relaxes in brisk position steps never dips" (
+  stiffness: carton.WallStiffness,
+  creep: carton.Creep,
+  nudges: [Nudge; 3],
+) {
+  // It's still short of its peak after the last stair.
+  design = Design { slack: 0, stiffness, buckle: 900, dip: 0, peak: 1000, creep }
+  var frame = Frame(design), depth = units.give(900, stiffness)
+  var steps: List<Step> = [:once(:ramp_position(depth, 600))]
+  for nudge in nudges {
+    there: Leg = :ramp_position(depth, nudge.speed)
+    back: Leg = :ramp_position(max(depth - nudge.distance(), 0), nudge.speed)
+    steps.push(:cycle(back, there, 20))
+    for _ in 0..20 {
+      depth += Mm.units(nudge.rest)
+      steps.push(:once(:ramp_position(depth, nudge.speed)))
+    }
+  }
+
+  var run = Run(Plan { steps, settings: Settings { threshold: 1 } }, frame)
+  while run.ending is none {
+    run.tick(edit frame)
+    expect run.dips.dip() == 0
+  }
+
+  expect run.ending == :completed and run.dips.first_buckle is none
+}
+
+test "a real buckle and collapse are found in brisk ramps that each end in a short tick" (
+  speed: BriskSpeed,
+  rest: Nanometres,
+) {
+  var steps = List<Step>(), depth: Mm = 0
+  while depth < 20 {
+    depth += 0.1 + Mm.units(rest)
+    steps.push(:once(:ramp_position(depth, min(speed, 60))))
+  }
+
+  run = run_with(single_wall, steps)
+  expect run.ending == :collapse and 2995 < run.dips.peak <= 3000 and 2397 < run.dips.force <= 2400
+  expect run.dips.first_buckle is some(buckle)
+    and 1795 < buckle.force <= 1800
+    and 135 < buckle.depth <= 144
+}
+
+test "a real buckle and collapse are found in ramps that only just outrun creep" {
+  steps = List.filled_by(3000, i => Step.once(:ramp_position(Mm.units((i + 1) * 168), 600)))
+  run = run_with(Design { ..creeper, buckle: 500, peak: 600, creep: 0 }, steps)
+  expect run.ending == :collapse and 599 < run.dips.peak <= 600 and 479 < run.dips.force <= 480
+  expect run.dips.first_buckle is some(buckle) and 499 < buckle.force and 49 < buckle.depth <= 50
+}

@@ -2,6 +2,7 @@
 
 ## Open questions
 - Should a `stop` or `retract` that finds the press idle interrupt a `wait` too? It doesn't, as the ticket's rule has it. That matters if it comes just as a test ends by itself, say from behind a `wait` of its own. Another client's `wait` may not have answered yet. It then lasts out any retraction, and its queued lines are carried out.
+- Is it all right that rule 4 yields to rules 3 and 17 in a brisk ramp's last 0.000167 mm? There, the curve can't tell a real loss from relaxing, so neither counts as a dip. That leaves out up to 0.6 N for each ramp. A collapse is then found by the next ramp that goes further, and a plan whose ramps are all that short finds none.
 
 ## Rules that must always hold
 1. Once the force is over the limit, the press goes no further down until I reset it.
@@ -20,6 +21,7 @@
 14. Joining never moves the press, and never changes a test, its result or its samples.
 15. A carton is in one lot at most.
 16. Once I stop or retract a press that's testing or retracting, nothing that was queued behind another client's `wait` is carried out.
+17. At 1.8 mm/min or more, a carton that only relaxes in position steps is never called buckled or collapsed.
 
 ## Other rules
 - Anyone who reaches the port may drive the press.
@@ -37,6 +39,7 @@
 - When a test ends, the crosshead stays where it is, and the carton goes on relaxing under it.
 - A force ramp ends within 1 N of its target, so even a falling one waits out a buckle. It slows down while the force lags, as it does in slack or in a buckle.
 - The press pushes in a position ramp that goes down, and in a force hold or a rising force ramp unless the crosshead is going up. A falling force ramp only pushes once the carton has sunk over 1 N below it. An overloaded press never pushes.
+- A position ramp of 1.8 mm/min or more doesn't push in its last tick, if that goes 0.000167 mm or less. That's as far as any carton creeps in a tick.
 - The press unloads in a position ramp that goes up, and all through a falling force ramp, even one that follows a creeping carton down.
 - Creep keeps a controlled force up to 0.6 N short of its load. So if a push ends within 1 N of its load and of its own highest force, what it lost doesn't count toward a dip.
 - A dip falls from the force at which it began, even if the test bore more earlier on. So a box that's loaded to 4100 N, eased to 4000 N and held there reports a buckle of 4000 N. Whether it has collapsed is still judged against 4100 N.

@@ -166,19 +166,20 @@ The proofs cover the press and the figures that it keeps. Getting your command t
 - While the press is overloaded, a test never aims for more than 1 N above the present force, so a reset causes no jolt.
 - An idle press that isn't overloaded takes any plan.
 
-**Collapse (3, 4)**
+**Collapse (3, 4, 17)**
 
 A *dip* is force that's lost while the press pushes. A carton *gives way* when the crosshead comes down on it at 1.8 mm/min or more, and its force doesn't rise.
 - A test only ends in a collapse if its last force is below its peak by at least your threshold. The carton also has to be giving way, or to have a dip that deep.
 - A carton that gives way really can bear no more at that deflection. It isn't just relaxing.
 - A dip only grows while the press pushes, and NOTES.md says just when that is. So none grows as the crosshead rises, in a position hold, or while the force follows a ramp that eases it off.
+- In a position ramp or cycle of 1.8 mm/min or more, however short, a dip only grows if the carton really can bear no more at that deflection. So relaxing there never adds to a buckle or a collapse.
 - Losses add up from one push to the next. Only a loss of up to 1 N is dropped, if a force step's push ends within 1 N of its load.
 - Once the force is back where a dip began, at most 1 N of that dip still counts.
 - A test ends in the tick that its dip reaches the threshold, or that its carton gives way that far below the peak. The crosshead then stays where it is until the next test or retraction, and the result doesn't change.
 
-It isn't proved that a dip means damage, either for a collapse or for a buckle. A sound carton's relaxing can count as a dip under a very slow ramp. It can also add up over thousands of short position cycles, even well above 1.8 mm/min, which is a bug that REVIEWS.md describes.
+In other steps, it isn't proved that a dip means damage, either for a collapse or for a buckle. A sound carton's relaxing can count as a dip under a very slow ramp.
 
-Nor is it proved that all damage shows as a dip. Strength that creep takes under a lighter load, or while the press stands still, only counts once the carton gives way. So a slow crush can miss a collapse, and a buckle that the carton crept through can go unreported.
+Nor is it proved that all damage shows as a dip. Strength that creep takes under a lighter load, or while the press stands still, only counts once the carton gives way. So a slow crush can miss a collapse, and a buckle that the carton crept through can go unreported. The same goes for force that's lost in the last tick of a ramp of 1.8 mm/min or more, if that tick goes no further than a carton can creep (0.000167 mm). So don't crush in ramps that short.
 
 **Ramps and holds (10)**
 - A test only moves on from a ramp when it's at the target position, or within 1 N of the target force.

@@ -11,6 +11,9 @@ import ./units { Force, Mm, MmPerMinute, Newtons, Percent, Position, give, sprin
 
 pub const max_stiffness = 5000
 
+// No carton creeps further than this in one tick.
+pub const max_creep: Mm = 0.000167
+
 pub type Slack = Mm where 0 <= it <= 20
 pub type WallStiffness = Int where 10 <= it <= max_stiffness
 pub type Strength = Newtons where 100 <= it <= 20_000

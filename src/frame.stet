@@ -91,6 +91,11 @@ pub fn Frame.drive(edit self, travel: Mm) {
     @is_at_strength(old @carton)
   }
 
+  // Nor can it make the force fall once the crosshead comes down by more than any carton creeps.
+  claim if @position - old @position > 0.000167 and @force < old @force {
+    @is_at_strength(old @carton)
+  }
+
   claim @carton.design == old @carton.design and @carton.dent >= old @carton.dent
 
   most_down: Mm = if @is_overloaded { 0 } else { max_travel }

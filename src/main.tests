@@ -1,6 +1,6 @@
 // These tests run the real main on a simulated network and clock.
 import tasks
-import server/scenarios { checkpoint, close, send_sigterm, wait, write_bytes }
+import server/scenarios { checkpoint, close, send_sigterm, wait, write_bytes, write_bytes_until }
 import ./units
 
 with scenarios
@@ -1007,9 +1007,15 @@ fn cycle_a_relaxing_specimen_and_crush_it() {
 
 fn cycle_without_a_collapse() {
   expect put_in("damp dip=0") == "ok"
-  expect outcome_of("threshold=2 cycle position 7 6.99 at 59.9 times 5000")
-    .contains(" ending=completed ")
-  expect has_force(crush(), "peak", 1490.0)
+
+  // The crush is queued, since the carton would creep by another 5 N in this scene's pauses.
+  plans = ["threshold=2 cycle position 7 6.99 at 59.9 times 5000", "ramp position 50 at 12.7"]
+  script = plans.map(plan => "run {plan}\nwait 30\nresult\n").join("")
+  reply =
+    write_bytes_until("a", script, 50s, so_far => so_far.bytes().utf8_lossy().count("\n") == 6)
+  text = reply.bytes().utf8_lossy()
+  expect text.lines()[2].contains(" ending=completed ")
+    and has_force(text.lines()[5], "peak", 1491.0)
 
   expect put_in("damp dip=0") == "ok"
   expect outcome_of("cycle position 6.5 6.499999 at 600 times 50000").contains(" ending=completed ")

@@ -75,12 +75,13 @@ spec fn asks_at_most(servo: Servo, limit: Limit) -> Bool {
 // Whether a tick that took the press from `before` to `after` counts as pushing. `servo` has the
 // tick's leg and setpoint. Under force control, a force that's over 0.003 N above the setpoint
 // sends the crosshead up, as does one within 0.01 N of a limit that the load is within. A ramp that
-// eases off only pushes if the carton sinks over 1 N below it.
+// eases off only pushes if the carton sinks over 1 N below it. A brisk position ramp doesn't push
+// in a last tick that creep could outrun.
 spec fn pushes(servo: Servo, before: Frame, after: Frame) -> Bool {
   goes_up = before.force > servo.setpoint + 0.003
     or (asks_at_most(servo, before.limit) and before.force > before.limit - 0.01)
   not before.is_overloaded and match servo.leg {
-    :ramp_position(to, _) => to > before.position
+    :ramp_position(to, speed) => to - before.position > if speed >= 1.8 { 0.000167 } else { 0 }
     :ramp_force(_, _) => not goes_up and (servo.squeezes or after.force < servo.setpoint - 1)
     :hold(mode, _) => mode is :force and not goes_up
   }
@@ -155,12 +156,18 @@ pub fn Run.tick(edit self, edit frame: Frame) {
   }
 
   // Force that the carton loses as the crosshead comes down on it always counts, unless a ramp is
-  // easing the load off, and the force is no more than 1 N below where that ramp has got to.
+  // easing the load off, and the force is no more than 1 N below where that ramp has got to. Nor
+  // does it count if a brisk position ramp has no further to go than a carton can creep in a tick.
   claim if frame.position > old frame.position and frame.force <= old frame.force {
     spec may_be_easing = old @servo.leg is :ramp_force(to, rate)
       and to <= old @servo.setpoint
       and frame.force.units >= old @servo.setpoint.units - rate.units.ceil_div(100) - 1000
-    may_be_easing or @dips.dip() == old @dips.dip() + (old frame.force - frame.force)
+    spec may_be_relaxing = old @servo.leg is :ramp_position(to, speed)
+      and speed >= 1.8
+      and to - old frame.position <= 0.000167
+    may_be_easing
+      or may_be_relaxing
+      or @dips.dip() == old @dips.dip() + (old frame.force - frame.force)
   }
 
   // No test goes on crushing a carton that has lost the threshold, however and whenever it lost it.
@@ -242,6 +249,7 @@ pub fn Run.tick(edit self, edit frame: Frame) {
   }
 
   frame.drive(travel)
+  prove if asks_at_most(old @servo, frame.limit) and not was_overloaded { not frame.is_overloaded }
   @time = after_tick(@time)
 
   spec reading = Reading { force: frame.force, deflection: frame.deflection() }

@@ -28,6 +28,10 @@ const assumed_stiffness =
 // The loop aims this far below the limit, so that no rounding can take a reading over it.
 const limit_margin: Newtons = 0.01
 
+// At this speed, a ramp outruns any creep. Only its last tick may not, since that goes just what's
+// left of the way.
+const brisk_speed: Speed = 1.8
+
 pub type Servo {
   pub readonly leg: Leg,
 
@@ -166,6 +170,8 @@ pub fn Servo.has_to_push(self, force: Force) -> Bool {
 // Whether a fall in force would be the carton's doing, after a tick that moved the crosshead by
 // `travel`.
 pub fn Servo.is_pushing(self, travel: Mm, force: Force) -> Bool {
+  if @leg is :ramp_position(_, speed) and speed >= brisk_speed { return travel > carton.max_creep }
+
   travel >= 0 and @has_to_push(force)
 }
 

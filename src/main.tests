@@ -421,6 +421,16 @@ test "a load that equals the limit is reached without an overload" {
   expect outcome.contains(" ending=completed ") and limit - 1.0 <= field(outcome, "peak") <= limit
 }
 
+test "an idle press that has stopped right on the limit doesn't trip" {
+  with_server(() => {
+    expect send("a", "carton damp stiffness=3000 creep=0.01") == "ok"
+    expect send("a", "limit 923.077") == "ok"
+    expect outcome_of("ramp position 2.4 at 600").contains(" peak=923.077 ")
+    wait(1s)
+    expect send("a", "status").contains(" overload=false ")
+  })
+}
+
 test "a load that's just over the limit is an overload" {
   outcome = outcome_within(5000.0, "crate", "ramp force 5002 at 100")
   expect outcome.contains(" ending=overload ") and 5000.0 < field(outcome, "peak") <= 5002.0
@@ -947,7 +957,7 @@ test "cartons join lots before, during and after their tests" {
 
 // ## Stopping, cycling and standing still
 //
-// These parts run in order, on one server.
+// These eight parts run in order, on one server.
 
 const crush_behind_a_wait =
   "run ramp force 1000 at 100; hold force for 36000\nwait 600\nrun ramp position 50 at 12.7"
@@ -1041,6 +1051,18 @@ fn cycle_to_a_real_collapse() {
   expect has_force(outcome, "peak", 2999.57) and has_force(outcome, "buckle", 1799.91)
 }
 
+fn stand_still_on_the_limit() {
+  carton = "damp stiffness=3000 creep=0.01"
+  plan = "ramp position 2.4 at 600; hold position for 10"
+  expect put_in(carton) == "ok" and send("a", "limit 923.077") == "ok"
+  outcome = outcome_of(plan)
+  expect outcome.contains(" ending=completed ") and field(outcome, "peak") <= 923.077
+  expect send("a", "status").contains(" overload=false ")
+
+  expect put_in(carton) == "ok" and send("a", "limit 923") == "ok"
+  expect outcome_of(plan).contains(" ending=overload step=1 ")
+}
+
 test "the press is stopped, cycled and left standing without harm to a carton or its figures" {
   with_server(speed: 100, scenario: () => {
     stop_with_a_crush_queued()
@@ -1050,5 +1072,6 @@ test "the press is stopped, cycled and left standing without harm to a carton or
     cycle_without_a_collapse()
     cycle_and_find_only_a_real_buckle()
     cycle_to_a_real_collapse()
+    stand_still_on_the_limit()
   })
 }

@@ -37,6 +37,11 @@ pub type Frame {
     if old @is_overloaded { @position <= old @position }
   }
 
+  // The force never rises while the crosshead stands still.
+  claim every method {
+    if @position == old @position { @force <= old @force }
+  }
+
   // The carton has dented under the present reading.
   claim @has_borne(@force, @deflection())
 

@@ -24,6 +24,24 @@ test "the deflection is where the plate really is" (design: Design, stops: [Posi
   }
 }
 
+type SlowCreep = carton.Creep where it <= 0.02
+
+test "wherever the crosshead stops, the force under it never rises" (
+  design: Design,
+  slow_creep: SlowCreep,
+) {
+  // Rounding shows most where a carton creeps by about a nanometre in a tick.
+  var frame = Frame(Design { ..design, creep: each(design.creep, slow_creep) })
+  for _ in 0..300 {
+    frame.drive(0.099997)
+    for _ in 0..5 {
+      before = frame.force
+      frame.drive(0)
+      expect frame.force <= before
+    }
+  }
+}
+
 test "an overload stops the crosshead in the tick that it's read, until it's reset" {
   var frame = Frame(steady)
   frame.set_limit(1000)

@@ -37,6 +37,11 @@ pub type Press {
     if old @frame.is_overloaded { @frame.is_overloaded }
   }
 
+  // Whatever the press is doing, the force never rises while the crosshead stands still.
+  claim every method {
+    if @frame.position == old @frame.position { @frame.force <= old @frame.force }
+  }
+
   // The limit stays as it was set.
   claim every method except [set_limit] { @frame.limit == old @frame.limit }
 

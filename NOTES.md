@@ -22,6 +22,7 @@
 15. A carton is in one lot at most.
 16. Once I stop or retract a press that's testing or retracting, nothing that was queued behind another client's `wait` is carried out.
 17. At 1.8 mm/min or more, a carton that only relaxes in position steps is never called buckled or collapsed.
+18. The force never rises while the crosshead stands still.
 
 ## Other rules
 - Anyone who reaches the port may drive the press.
@@ -31,7 +32,7 @@
 - A carton that creeps away faster than the plate comes down has collapsed, once it has lost the threshold.
 - The press starts at the top, with a new single-wall carton and a limit of 10,000 N.
 - It moves and reads its force every 0.01 s, so the force can pass the limit by one tick's travel. That's at most 0.1 mm, or 334 N on the stiffest carton. A force that equals the limit isn't an overload.
-- A force step whose load is within the limit aims no higher than 0.01 N below the limit, and backs off to there if the force is closer. That holds even if the step before asked for more than the limit. Position steps keep no such margin, and rounding can add 0.001 N under a crosshead that stands still.
+- A force step whose load is within the limit aims no higher than 0.01 N below the limit, and backs off to there if the force is closer. That holds even if the step before asked for more than the limit. Position steps keep no such margin.
 - Its frame flexes by 1 mm for each 10,000 N, and its sensors have no noise.
 - Setting the limit below the present force is an overload. Raising it doesn't clear one.
 - An overloaded press runs a test that begins by backing off or holding its position. That test ends as `overload` at its first step that would push, which includes a force hold.

@@ -159,9 +159,10 @@ The press only knows a carton by its curve, so the speed that you choose matters
 
 The proofs cover the press and the figures that it keeps. Getting your command to the right rule, carton or lot, and the answer back to you, is only tested. The numbers are those of the rules in NOTES.md. A *tick* is the 0.01 s from one reading to the next.
 
-**Overload and backing off (1, 2, 11)**
+**Overload and backing off (1, 2, 11, 18)**
 - Once it reads a force over the limit that you set, the press goes no further down until it's reset. A test that overloads the press ends in that same tick.
-- A force ramp, cycle or hold whose load is within the limit never trips the overload, on any carton. That it gets to such a load, and that the press stays within the limit as it stands still afterward, is only tested.
+- A force ramp, cycle or hold whose load is within the limit never trips the overload, on any carton. That it gets to such a load is only tested.
+- The force never rises while the crosshead stands still, in a test or on an idle press. So standing still never trips the overload.
 - The press never refuses to retract, and then rises at full speed until it's at the top or is stopped. The overload stop never blocks the crosshead from rising. That an overloaded press will run a test that backs off is only tested.
 - While the press is overloaded, a test never aims for more than 1 N above the present force, so a reset causes no jolt.
 - An idle press that isn't overloaded takes any plan.

@@ -82,8 +82,19 @@ pub fn Frame.drive(edit self, travel: Mm) {
 
   // The deflection is the carton's: squeezed that far, to within 2 nm, it gives the force that's
   // read.
+  claim if @position != old @position or @force != old @force {
+    any plate: Position {
+      0 <= @deflection() - plate <= 0.000002 and (old @carton).force_at(plate) == @force
+    }
+  }
+
+  // A reading that stays as it was may be between the forces at two such nanometres.
   claim any plate: Position {
-    0 <= @deflection() - plate <= 0.000002 and (old @carton).force_at(plate) == @force
+    0 <= @deflection() - plate <= 0.000002 and (old @carton).force_at(plate) >= @force
+  }
+
+  claim any plate: Position {
+    0 <= @deflection() - plate <= 0.000002 and (old @carton).force_at(plate) <= @force
   }
 
   // That force is no more than a spring of the carton's stiffness would give.
@@ -103,11 +114,17 @@ pub fn Frame.drive(edit self, travel: Mm) {
 
   claim @carton.design == old @carton.design and @carton.dent >= old @carton.dent
 
+  started_at = @position
   most_down: Mm = if @is_overloaded { 0 } else { max_travel }
   @position = (@position + travel.clamp(-max_travel, most_down)).clamp(0, stroke)
 
   plate = plate_position(@carton, @position)
-  @force = @carton.force_at(plate)
+  force = @carton.force_at(plate)
+
+  // Under a crosshead that stands still, the plate follows a creeping carton by whole nanometres.
+  // If that seems to add force, it has really gone less than one, and the reading stays.
+  if @position != started_at or force < @force { @force = force }
+  prove if force > @force { @carton.force_at(max(@deflection() - 0.000002, 0)) <= @force }
   @carton.bear(plate)
   if @force > @limit { @is_overloaded = true }
 }

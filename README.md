@@ -149,7 +149,15 @@ A bad name or a missing setting is `syntax`, and a number out of range, includin
 
 ## Where a result can mislead you
 
-The press only knows a carton by its curve, so the speed that you choose matters in three ways.
+The press only knows a carton by its curve, and only calls a collapse when one test loses its threshold. So **a flattened carton can be listed as `unbroken`.** Nothing warns you, and `report` leaves it out, though `stack` counts it at the highest force that it bore. That happens in three ways.
+
+- **The load is light.** A wrecked carton still bears a fifth of its `peak`, so under less than a quarter of that `peak` it can't lose 20%. A `damp` that's held at 370 N is flat after 61 hours, with `ending=end_of_stroke`. *For a light hold, lower the threshold, and take `end_of_stroke` as a sign that the carton may be flat.* With `threshold=15`, that `damp` collapses, but no threshold helps under a fifth of `peak`.
+- **The threshold is too high.** For the same reason, a `single-wall` that's crushed with `threshold=85` never collapses. *Keep the threshold under 80.*
+- **The crush is split over several tests.** Each is judged against its own peak, so tests that each lose under 20% can flatten a carton between them. *Crush in one test, with as many steps as you like.*
+
+*Before you trust a `report`, look for `unbroken` in `specimens`.* A carton that's already flat won't collapse if you crush it again, so `exclude` it and test a new one.
+
+The speed that you choose matters in three ways too.
 
 - **A slow crush doesn't count strength that creep took earlier.** Below 1.8 mm/min, the press can't tell a weakened carton from one that's relaxing, so it calls the collapse late or never. A single-wall box that's crushed just past its 3000 N peak, held in position for an hour and crushed again at 1 mm/min ends at about 1840 N, and not 2400 N. *After a long hold, crush at 1.8 mm/min or more.*
 - **A very slow position ramp can call a sound carton buckled or collapsed.** Any force that's lost while the crosshead comes down is a dip, even if the carton is only relaxing. So `ramp force 2900 at 100; ramp position 10.5 at 0.01` ends in a collapse on a `single-wall dip=0` that could still bear 2900 N. *Ramp down at 1.8 mm/min or more, and to watch a carton relax, use `hold position`.*

@@ -237,6 +237,30 @@ test "README.md's fast crush misses the peak, but not at 12.7 mm/min" {
   expect outcome.contains(" ending=collapse ") and has_force(outcome, "peak", peak)
 }
 
+test "README.md's flattened cartons stay unbroken, unless they're tested as it advises" {
+  // This one creeps flat in minutes, where a damp one takes 61 hours.
+  frail = "damp slack=0 stiffness=5000 buckle=100 dip=0 peak=100"
+  light_hold = "interval=3600 ramp force 24.6 at 100; hold force for 36000"
+  stages = [13.0, 14.5, 15.8, 16.9, 17.8, 18.5, 19.1, 19.6, 20.0, 20.4, 20.8, 21.2, 21.6, 50.0].map(
+    depth => "ramp position {depth} at 60"
+  )
+  (carton, plans, state): (Str, List<Text>, Str) = each(
+    (frail, [light_hold], "unbroken"),
+    (frail, ["threshold=15 {light_hold}"], "collapsed"),
+    ("single-wall", ["threshold=85 ramp position 50 at 60", "ramp position 60 at 60"], "unbroken"),
+    ("single-wall", ["threshold=79 ramp position 50 at 60"], "collapsed"),
+    ("single-wall", stages, "unbroken"),
+    ("single-wall", [stages.join("; ")], "collapsed"),
+  )
+  with_server(speed: 100, scenario: () => {
+    expect send("a", "carton {carton} lot=A") == "ok specimen=1"
+    for plan in plans { _ = outcome_of(plan) }
+    expect specimen_line("A", 1).starts_with("1 {state} ")
+    expect send("a", "report A").starts_with("ok collapsed=0 ") == (state == "unbroken")
+    if state == "unbroken" { expect field(send("a", "status"), "position") >= 50.0 }
+  })
+}
+
 test "a crushed carton stays crushed until it's replaced" {
   with_server(() => {
     _ = outcome_of("ramp position 50 at 600")

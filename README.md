@@ -160,8 +160,8 @@ The press only knows a carton by its curve, and only calls a collapse when one t
 The speed that you choose matters in three ways too.
 
 - **A slow crush doesn't count strength that creep took earlier.** Below 1.8 mm/min, the press can't tell a weakened carton from one that's relaxing, so it calls the collapse late or never. A single-wall box that's crushed just past its 3000 N peak, held in position for an hour and crushed again at 1 mm/min ends at about 1840 N, and not 2400 N. *After a long hold, crush at 1.8 mm/min or more.*
-- **A very slow position ramp can call a sound carton buckled or collapsed.** Any force that's lost while the crosshead comes down is a dip, even if the carton is only relaxing. So `ramp force 2900 at 100; ramp position 10.5 at 0.01` ends in a collapse on a `single-wall dip=0` that could still bear 2900 N. *Ramp down at 1.8 mm/min or more, and to watch a carton relax, use `hold position`.*
-- **A fast crush can miss the peak of a stiff, weak carton.** The press reads its force every 0.01 s and refuses no speed for that, so the peak can fall between two readings. At 600 mm/min, `mailer stiffness=5000` shows 600 N, and not 700 N, and a weaker one can be crushed flat with no collapse. A fast force ramp can miss it too. *If the peak comes within a few readings of first touching the carton, crush a new one more slowly.* At 12.7 mm/min, the force rises by only about 7 N between readings, even on the stiffest.
+- **A very slow position ramp can call a sound carton buckled or collapsed.** Any force that's lost while the crosshead comes down is a dip, even if the carton is only relaxing. So `ramp force 2900 at 100; ramp position 10.5 at 0.01` ends in a collapse at 2319 N, on a `single-wall dip=0` that then reloads to about 2813 N. *Ramp down at 1.8 mm/min or more, and to watch a carton relax, use `hold position`.*
+- **A fast crush can miss the peak of a stiff, weak carton, or the buckle of a stiff one.** The press reads its force every 0.01 s and refuses no speed for that, so the peak can fall between two readings. At 600 mm/min, `mailer stiffness=5000` shows 600 N, and not 700 N, and a weaker one can be crushed flat with no collapse. A fast force ramp can miss it too. A whole buckle can fall between readings even when the peak is about right: `ramp position 50 at 600` on `double-wall stiffness=5000 dip=5` gives `buckle=none`, where `at 12.7` shows a dip of 204.610 N. *If the peak comes within a few readings of first touching the carton, or you need to know whether a stiff carton buckles, crush a new one more slowly.* At 12.7 mm/min, the force rises by only about 7 N between readings, even on the stiffest.
 
 ## What's proved
 

@@ -231,6 +231,23 @@ test "README.md's crawl calls a sound carton collapsed, but not at 1.8 mm/min" {
   expect outcome_on("single-wall dip=0", [plan]).contains(" ending={ending} step=2 ")
 }
 
+test "README.md's crawl leaves a carton that reloads to 2813 N" {
+  with_server(speed: 100, scenario: () => {
+    expect send("a", "carton single-wall dip=0") == "ok"
+    _ = outcome_of("interval=3600 ramp force 2900 at 100; ramp position 10.5 at 0.01")
+    expect (last_sampled_force() - 2319.0).abs() <= 1.0
+
+    // It creeps a little in this scene's pauses.
+    expect 2805.0 < field(crush(), "peak") <= 2815.0
+  })
+}
+
+test "README.md's fast crush misses the buckle with its peak about right, but not at 12.7 mm/min" {
+  (speed, buckle) = each((600.0, no_buckle), (12.7, " buckle_dip=204.610"))
+  outcome = outcome_on("double-wall stiffness=5000 dip=5", ["ramp position 50 at {speed}"])
+  expect outcome.ends_with(buckle) and 6400.0 < field(outcome, "peak") <= 6500.0
+}
+
 test "README.md's fast crush misses the peak, but not at 12.7 mm/min" {
   (speed, peak) = each((600.0, 600.0), (12.7, 697.7))
   outcome = outcome_on("mailer stiffness=5000", ["ramp position 50 at {speed}"])

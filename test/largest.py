@@ -1,7 +1,7 @@
 #!/usr/bin/env python3
 """Runs the built server at its largest sizes: top speed, the longest line, a million samples in
-the buffer, full pages, many readers at once, a rise that fills the stiffness gauge, and 100 lots of
-100 specimens, both put in and joined."""
+the buffer, full pages, many readers at once, a rise that fills the stiffness gauge, 100 lots of 100
+specimens, both put in and joined, and many waiting clients that are interrupted at once."""
 import os
 import socket
 import statistics
@@ -147,6 +147,21 @@ def check_full_joins(client):
     assert client.line() == f"1 collapsed {test} 699.975 6.999669"
 
 
+def check_interrupted_waits(client):
+    """Each client has more crushes queued behind its wait than the server reads ahead."""
+    for halt in ["stop", "retract"]:
+        test = client.ask("run interval=3600 hold position for 31536000")["test"]
+        waiters = [Client() for _ in range(100)]
+        for waiter in waiters:
+            waiter.ask("status\nwait 600" + "\nrun ramp position 50 at 12.7" * 2500)
+
+        client.ask(halt)
+        for waiter in waiters:
+            assert waiter.line().startswith("error interrupted: ") and waiter.stream.read() == b""
+            waiter.stream.close()
+        assert client.ask("wait 30")["state"] == "idle" and client.ask("result")["test"] == test
+
+
 options = ["--listen", f"127.0.0.1:{PORT}", "--speed", "1000", "--buffer", str(BUFFER)]
 server = subprocess.Popen([os.environ["PROGRAM"], *options], stdout=subprocess.PIPE)
 try:
@@ -156,6 +171,7 @@ try:
     check_slow_rise(Client())
     check_full_lots(Client())
     check_full_joins(Client())
+    check_interrupted_waits(Client())
 finally:
     server.terminate()
 assert server.wait(10) == 0

@@ -503,7 +503,10 @@ test "a real buckle and collapse are found in brisk ramps that each end in a sho
   }
 
   run = run_with(single_wall, steps)
-  expect run.ending == :collapse and 2995 < run.dips.peak <= 3000 and 2397 < run.dips.force <= 2400
+  expect run.ending == :collapse and 2995 < run.dips.peak <= 3000
+
+  // It ends in the tick that loses the threshold, and no tick loses 2.6 N.
+  expect run.dips.force * 5 <= run.dips.peak * 4 < (run.dips.force + 2.6) * 5
   expect run.dips.first_buckle is some(buckle)
     and 1795 < buckle.force <= 1800
     and 135 < buckle.depth <= 144

@@ -177,10 +177,10 @@ The proofs cover the press and the figures that it keeps. Getting your command t
 
 **Collapse (3, 4, 17)**
 
-A *dip* is force that's lost while the press pushes. A carton *gives way* when the crosshead comes down on it at 1.8 mm/min or more, and its force doesn't rise.
+A *dip* is force that's lost while the press *pushes*, which it does in a position ramp that goes down, a force hold or a rising force ramp. A falling force ramp only pushes once the carton has sunk over 1 N below it. A carton *gives way* when the crosshead comes down on it at 1.8 mm/min or more, and its force doesn't rise.
 - A test only ends in a collapse if its last force is below its peak by at least your threshold. The carton also has to be giving way, or to have a dip that deep.
 - A carton that gives way really can bear no more at that deflection. It isn't just relaxing.
-- A dip only grows while the press pushes, and NOTES.md says just when that is. So none grows as the crosshead rises, in a position hold, or while the force follows a ramp that eases it off.
+- A dip only grows while the press pushes. So none grows as the crosshead rises, in a position hold, or while the force follows a ramp that eases it off.
 - In a position ramp or cycle of 1.8 mm/min or more, however short, a dip only grows if the carton really can bear no more at that deflection. So relaxing there never adds to a buckle or a collapse.
 - Losses add up from one push to the next. Only a loss of up to 1 N is dropped, if a force step's push ends within 1 N of its load.
 - Once the force is back where a dip began, at most 1 N of that dip still counts.

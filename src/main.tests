@@ -1,11 +1,15 @@
 // These tests run the real main on a simulated network and clock.
 import tasks
 import server/scenarios { checkpoint, close, send_sigterm, wait, write_bytes, write_bytes_until }
+import ./scenes/client {
+  crush, field, has_force, last_sampled_force, no_buckle, outcome_of, outcome_on, put_in, send,
+  specimen_line,
+}
 import ./units
 
 with scenarios
 
-fn with_server(scenario: fn(), speed: Int = 10) {
+pub fn with_server(scenario: fn(), speed: Int = 10) {
   scenarios.run(
     main,
     settings: ["--listen", "127.0.0.1:8090", "--speed", "{speed}", "--buffer", "200"],
@@ -13,50 +17,12 @@ fn with_server(scenario: fn(), speed: Int = 10) {
   )
 }
 
-// Sends a line on the named connection, which stays open, and returns the reply.
-fn send(connection: Str, line: Str) -> Text {
-  write_bytes(connection, "{line}\n", 50s).bytes().utf8_lossy().trim_end()
-}
-
-// The number that a reply gives as `name=…`.
-fn field(reply: Str, name: Str) -> F64 {
-  values = reply.words().filter_map(word => (try word.strip_prefix("{name}=")).to_float())
-  values.first() else panic("the reply has no such field")
-}
-
-fn outcome_of(plan: Str) -> Text {
-  expect send("a", "run {plan}").starts_with("ok ")
-  expect send("a", "wait 30").starts_with("ok state=idle ")
-  send("a", "result")
-}
-
-// Runs each plan in turn on a new carton, and returns the last result.
-fn outcome_on(carton: Str, plans: [Str]) -> Text {
-  var outcome = ""
-  with_server(speed: 1000, scenario: () => {
-    expect send("a", "carton {carton}") == "ok"
-    for plan in plans { outcome = outcome_of(plan) }
-  })
-
-  outcome
-}
-
-fn last_sampled_force() -> F64 {
-  send("a", "samples 0 1000").words().last()?.to_float() else panic("there's no sample")
-}
-
 fn has_stiffness(outcome: Str, stiffness: F64) -> Bool {
   not outcome.contains("stiffness=none")
     and (field(outcome, "stiffness") / stiffness - 1.0).abs() <= 0.005
 }
 
-fn has_force(outcome: Str, name: Str, force: F64) -> Bool {
-  not outcome.contains("{name}=none") and (field(outcome, name) - force).abs() <= 1.0
-}
-
 fn has_time(outcome: Str, time: F64) -> Bool { (field(outcome, "time") - time).abs() <= 0.5 }
-
-const no_buckle = " buckle=none buckle_dip=none"
 
 test "clients share one press" {
   with_server(() => {
@@ -441,24 +407,13 @@ test "an overload stops the press, which can be backed off and reset" {
   })
 }
 
-// Runs a plan on a new carton under this limit.
-fn outcome_within(limit: F64, carton: Str, plan: Str) -> Text {
-  var outcome = ""
-  with_server(speed: 1000, scenario: () => {
-    expect send("a", "carton {carton}") == "ok" and send("a", "limit {limit}") == "ok"
-    outcome = outcome_of(plan)
-  })
-
-  outcome
-}
-
 test "a load that equals the limit is reached without an overload" {
   (limit, carton, plan) = each(
     (9300.0, "crate stiffness=4900", "ramp force 9300 at 200; hold force for 10"),
     (1114.123, "crate", "ramp force 1114.123 at 100"),
     (10_000.0, "crate stiffness=4986", "ramp force 10000 at 200; hold force for 10"),
   )
-  outcome = outcome_within(limit, carton, plan)
+  outcome = outcome_on(carton, [plan], limit)
   expect outcome.contains(" ending=completed ") and limit - 1.0 <= field(outcome, "peak") <= limit
 }
 
@@ -473,12 +428,13 @@ test "an idle press that has stopped right on the limit doesn't trip" {
 }
 
 test "a load that's just over the limit is an overload" {
-  outcome = outcome_within(5000.0, "crate", "ramp force 5002 at 100")
+  outcome = outcome_on("crate", ["ramp force 5002 at 100"], limit: 5000.0)
   expect outcome.contains(" ending=overload ") and 5000.0 < field(outcome, "peak") <= 5002.0
 }
 
 test "a ramp down from a load that's just over the limit, and wasn't quite reached, stays within it" {
-  outcome = outcome_within(1000.0, "single-wall", "ramp force 1000.5 at 100; ramp force 990 at 1")
+  outcome =
+    outcome_on("single-wall", ["ramp force 1000.5 at 100; ramp force 990 at 1"], limit: 1000.0)
   expect outcome.contains(" ending=completed ") and 999.5 <= field(outcome, "peak") <= 1000.0
 }
 
@@ -597,18 +553,6 @@ test "a shutdown answers a client that's waiting" {
 }
 
 // ## Lots
-
-// Backs the press off and sends `carton`, whose reply it returns.
-fn put_in(carton: Str) -> Text {
-  expect send("a", "retract") == "ok"
-  expect send("a", "wait 30").starts_with("ok state=idle ")
-  expect send("a", "reset") == "ok"
-  send("a", "carton {carton}")
-}
-
-fn crush() -> Text { outcome_of("ramp position 50 at 12.7") }
-
-fn specimen_line(lot: Str, number: Size) -> Text { send("a", "specimens {lot}").lines()[number] }
 
 test "a test counts for its specimen, however it ends" {
   (plan, ending, state) = each(

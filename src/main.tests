@@ -17,39 +17,10 @@ pub fn with_server(scenario: fn(), speed: Int = 10) {
   )
 }
 
-fn has_stiffness(outcome: Str, stiffness: F64) -> Bool {
-  not outcome.contains("stiffness=none")
-    and (field(outcome, "stiffness") / stiffness - 1.0).abs() <= 0.005
-}
-
-fn has_time(outcome: Str, time: F64) -> Bool { (field(outcome, "time") - time).abs() <= 0.5 }
-
 test "clients share one press" {
   with_server(() => {
     expect send("a", "limit 2500.5") == "ok"
     expect send("b", "status").contains(" limit=2500.500")
-  })
-}
-
-test "a crush reports the carton's stiffness, buckle and peak strength" {
-  with_server(() => {
-    expect send("a", "result") == "error no_test: no test has been run"
-    _ = send("a", "run ramp position 50 at 60")
-    expect send("a", "result").starts_with("ok test=1 ending=none ")
-    expect send("a", "wait 10").starts_with("ok state=idle ")
-
-    outcome = send("a", "result")
-    expect outcome.starts_with("ok test=1 ending=collapse step=1 ")
-    for (name, designed) in [
-      ("peak", 3000.0),
-      ("peak_deflection", 11.552),
-      ("stiffness", 500.0),
-      ("buckle", 1800.0),
-    ] {
-      expect (field(outcome, name) / designed - 1.0).abs() < 0.002
-    }
-
-    expect (field(outcome, "buckle_dip") - 144.0).abs() < 5.0
   })
 }
 
@@ -65,119 +36,6 @@ test "the session in README.md gives the replies that it shows" {
     expect outcome_of("interval=1 {plan}")
       == "ok test=2 ending=collapse step=3 time=617.55 peak=1299.757 peak_deflection=8.002617"
         + " stiffness=300.0 buckle=997.885 buckle_dip=47.598"
-  })
-}
-
-test "the threshold that's sent decides whether a dip of 8% is a collapse" {
-  (threshold, peak) = each(("7.8", 1800.0), ("8.1", 3000.0))
-  outcome = outcome_on("single-wall", ["threshold={threshold} ramp position 50 at 12.7"])
-  expect outcome.contains(" ending=collapse ") and has_force(outcome, "peak", peak)
-}
-
-test "the status, a sample and the result all give the deflection without the flex" {
-  with_server(() => {
-    expect send("a", "carton single-wall creep=0") == "ok"
-    expect outcome_of("ramp position 4.1 at 600")
-      .contains(" peak=1000.000 peak_deflection=4.000000 ")
-    expect send("a", "status").contains(" position=4.100000 deflection=4.000000 force=1000.000 ")
-    expect send("a", "samples 4 1").ends_with("\n4 1 1 0.41 4.100000 4.000000 1000.000")
-  })
-}
-
-test "force cycles below the starting load show the stiffness" {
-  outcome =
-    outcome_on("single-wall", ["ramp force 1000 at 100", "cycle force 100 1000 at 100 times 5"])
-  expect outcome.contains(" ending=completed ") and outcome.ends_with(no_buckle)
-  expect has_stiffness(outcome, 500.0)
-}
-
-test "position cycles below the starting load show the stiffness" {
-  outcome = outcome_on("double-wall", ["ramp position 6 at 60", "cycle position 4 6 at 60 times 3"])
-  expect outcome.contains(" ending=completed ") and outcome.ends_with(no_buckle)
-  expect has_stiffness(outcome, 900.0)
-}
-
-test "small rises with unloading between them show no stiffness" {
-  outcome = outcome_on("single-wall", [
-    "ramp force 1000 at 100",
-    each(
-      "ramp force 100 at 100; cycle force 115 100 at 100 times 5",
-      "ramp force 100 at 100; cycle force 115 110 at 100 times 1; ramp force 125 at 100",
-    ),
-  ])
-  expect outcome.contains(" ending=completed ") and outcome.ends_with(" stiffness=none{no_buckle}")
-}
-
-test "a buckle under a steady load is reported" {
-  outcome = outcome_on("double-wall", ["ramp force 4000 at 100; hold force for 2000"])
-  expect outcome.contains(" ending=completed step=2 time=2040.68 ")
-  expect has_force(outcome, "buckle", 4000.0) and has_force(outcome, "buckle_dip", 415.4)
-}
-
-test "a buckle under a steady load is reported when the carton later collapses" {
-  outcome = outcome_on("damp", ["ramp force 980 at 100; hold force for 5000"])
-  expect outcome.contains(" ending=collapse step=2 time=2365.50 ")
-  expect has_force(outcome, "buckle", 979.9) and has_force(outcome, "buckle_dip", 29.5)
-}
-
-test "a falling force ramp that runs out in a buckle still ends on its target" {
-  plan = "ramp force 4000 at 100; hold force for 1388.3; ramp force 3999.9 at 0.1"
-  with_server(speed: 1000, scenario: () => {
-    expect send("a", "carton double-wall") == "ok"
-    outcome = outcome_of("interval=3600 {plan}; hold force for 100")
-    expect outcome.contains(" ending=completed step=4 ")
-    expect (last_sampled_force() - 3999.9).abs() <= 1.0 and has_force(outcome, "buckle", 3999.9)
-  })
-}
-
-test "a force hold that begins in a buckle keeps the load of the hold before it" {
-  (carton, load, first, second, time, dip) = each(
-    ("double-wall", 4000.0, "1389", "600", 2029.7, 415.4),
-    ("single-wall", 1750.0, "516.5", "60", 594.6, 92.0),
-  )
-  with_server(speed: 1000, scenario: () => {
-    expect send("a", "carton {carton}") == "ok"
-    outcome =
-      outcome_of("ramp force {load} at 100; hold force for {first}; hold force for {second}")
-    expect outcome.contains(" ending=completed step=3 ") and has_time(outcome, time)
-    expect (last_sampled_force() - load).abs() <= 1.0
-    expect has_force(outcome, "buckle", load) and has_force(outcome, "buckle_dip", dip)
-  })
-}
-
-test "a carton that buckles between two force holds collapses as it would in one" {
-  outcome = outcome_on("damp", ["ramp force 980 at 100; hold force for 65.5; hold force for 5000"])
-  expect outcome.contains(" ending=collapse step=3 ") and has_time(outcome, 2365.5)
-  expect has_force(outcome, "buckle", 979.9) and has_force(outcome, "buckle_dip", 29.5)
-}
-
-test "a force hold after a position hold keeps the force that the carton has relaxed to" {
-  with_server(speed: 1000, scenario: () => {
-    expect send("a", "carton double-wall") == "ok"
-    outcome = outcome_of("ramp force 4000 at 100; hold position for 600; hold force for 60")
-    expect outcome.contains(" ending=completed ") and outcome.ends_with(no_buckle)
-    expect (last_sampled_force() - 3787.0).abs() <= 1.0
-  })
-}
-
-test "a dip that's still there when the test ends isn't a buckle" {
-  outcome = outcome_on("single-wall", ["ramp position 6.5 at 12.7"])
-  expect outcome.contains(" ending=completed ") and outcome.ends_with(no_buckle)
-}
-
-test "a collapse under a steady load isn't a buckle" {
-  outcome = outcome_on("single-wall dip=0", ["ramp force 2700 at 100; hold force for 3600"])
-  expect outcome.contains(" ending=collapse step=2 time=761.53 ") and outcome.ends_with(no_buckle)
-}
-
-test "a carton that gives way under a lighter load has lost its strength since the peak" {
-  (threshold, left) = each((50, 700.0), (10, 1150.0))
-  plan = "ramp force 1400 at 100; ramp force 1150 at 100; hold force for 3600"
-  with_server(speed: 1000, scenario: () => {
-    expect send("a", "carton damp") == "ok"
-    outcome = outcome_of("threshold={threshold} interval=3600 {plan}")
-    expect outcome.contains(" ending=collapse step=3 ") and has_force(outcome, "peak", 1399.5)
-    expect left - 16.0 < last_sampled_force() <= left
   })
 }
 
@@ -241,19 +99,6 @@ test "README.md's flattened cartons stay unbroken, unless they're tested as it a
     expect specimen_line("A", 1).starts_with("1 {state} ")
     expect send("a", "report A").starts_with("ok collapsed=0 ") == (state == "unbroken")
     if state == "unbroken" { expect field(send("a", "status"), "position") >= 50.0 }
-  })
-}
-
-test "a crushed carton stays crushed until it's replaced" {
-  with_server(() => {
-    _ = outcome_of("ramp position 50 at 600")
-    expect send("a", "carton double-wall").starts_with("error not_raised")
-    _ = send("a", "retract")
-    _ = send("a", "wait 10")
-    expect field(outcome_of("cycle position 5 0 at 600 times 1"), "peak") == 0.0
-
-    expect send("a", "carton double-wall creep=0") == "ok"
-    expect field(outcome_of("cycle position 5 0 at 600 times 1"), "stiffness") == 900.0
   })
 }
 

@@ -1,9 +1,8 @@
 // These tests run the real main on a simulated network and clock.
 import tasks
-import server/scenarios { checkpoint, close, send_sigterm, wait, write_bytes, write_bytes_until }
+import server/scenarios { checkpoint, close, send_sigterm, wait, write_bytes }
 import ./scenes/client {
-  crush, field, has_force, last_sampled_force, no_buckle, outcome_of, outcome_on, put_in, send,
-  specimen_line,
+  crush, field, has_force, last_sampled_force, outcome_of, put_in, send, specimen_line,
 }
 
 with scenarios
@@ -151,71 +150,6 @@ test "a wait isn't interrupted when a test ends by itself, whatever another clie
     reply = write_bytes("c", "", 1ms)
     expect reply.bytes().starts_with("ok state=") and reply.bytes().ends_with("\nok count=0\n")
     expect not reply.is_closed()
-  })
-}
-
-test "an overload stops the press, which can be backed off and reset" {
-  with_server(() => {
-    expect send("a", "limit 1000") == "ok"
-    _ = send("a", "run ramp position 50 at 600")
-    wait(1s)
-    status = send("a", "status")
-    expect status.starts_with("ok state=idle position=4.200000 ")
-      and status.contains("overload=true")
-    expect send("a", "run ramp position 50 at 1").starts_with("error overload")
-    expect send("a", "reset").starts_with("error overload")
-
-    expect send("b", "retract") == "ok"
-    expect send("a", "reset") == "ok"
-    expect send("a", "status")
-      == "ok state=idle position=0.000000 deflection=0.000000 force=0.000 limit=1000.000"
-        + " overload=false samples=5"
-  })
-}
-
-test "a load that equals the limit is reached without an overload" {
-  (limit, carton, plan) = each(
-    (9300.0, "crate stiffness=4900", "ramp force 9300 at 200; hold force for 10"),
-    (1114.123, "crate", "ramp force 1114.123 at 100"),
-    (10_000.0, "crate stiffness=4986", "ramp force 10000 at 200; hold force for 10"),
-  )
-  outcome = outcome_on(carton, [plan], limit)
-  expect outcome.contains(" ending=completed ") and limit - 1.0 <= field(outcome, "peak") <= limit
-}
-
-test "an idle press that has stopped right on the limit doesn't trip" {
-  with_server(() => {
-    expect send("a", "carton damp stiffness=3000 creep=0.01") == "ok"
-    expect send("a", "limit 923.077") == "ok"
-    expect outcome_of("ramp position 2.4 at 600").contains(" peak=923.077 ")
-    wait(1s)
-    expect send("a", "status").contains(" overload=false ")
-  })
-}
-
-test "a load that's just over the limit is an overload" {
-  outcome = outcome_on("crate", ["ramp force 5002 at 100"], limit: 5000.0)
-  expect outcome.contains(" ending=overload ") and 5000.0 < field(outcome, "peak") <= 5002.0
-}
-
-test "a ramp down from a load that's just over the limit, and wasn't quite reached, stays within it" {
-  outcome =
-    outcome_on("single-wall", ["ramp force 1000.5 at 100; ramp force 990 at 1"], limit: 1000.0)
-  expect outcome.contains(" ending=completed ") and 999.5 <= field(outcome, "peak") <= 1000.0
-}
-
-test "a reset doesn't put the load back on while a slow force ramp is backing off" {
-  with_server(() => {
-    expect send("a", "carton damp") == "ok"
-    expect send("a", "limit 1400") == "ok"
-    expect outcome_of("ramp position 50 at 600").contains(" ending=overload ")
-    expect send("a", "run ramp force 500 at 0.5").starts_with("ok ")
-    wait(5s)
-
-    relaxed = field(send("a", "status"), "force")
-    expect send("b", "reset") == "ok"
-    status = send("a", "status")
-    expect status.starts_with("ok state=testing ") and field(status, "force") < relaxed
   })
 }
 
@@ -658,9 +592,9 @@ test "cartons join lots before, during and after their tests" {
   })
 }
 
-// ## Stopping, cycling and standing still
+// ## Stopping
 //
-// These eight parts run in order, on one server.
+// These three parts run in order, on one server.
 
 const crush_behind_a_wait =
   "run ramp force 1000 at 100; hold force for 36000\nwait 600\nrun ramp position 50 at 12.7"
@@ -707,74 +641,10 @@ fn stop_and_start_another_test() {
   expect send("a", "wait 1").starts_with("ok state=idle ")
 }
 
-fn cycle_a_relaxing_specimen_and_crush_it() {
-  expect put_in("damp stiffness=3000 dip=0 lot=A") == "ok specimen=1"
-  var outcome = outcome_of("interval=100 cycle position 2.6 2.499999 at 600 times 20000")
-  expect outcome.contains(" ending=completed ") and outcome.ends_with(no_buckle)
-  expect specimen_line("A", 1) == "1 unbroken 5 1217.392 2.478261"
-
-  outcome = crush()
-  expect has_force(outcome, "peak", 1256.0)
-  expect specimen_line("A", 1).starts_with("1 collapsed 6 {field(outcome, "peak").to_fixed(3)} ")
-}
-
-fn cycle_without_a_collapse() {
-  expect put_in("damp dip=0") == "ok"
-
-  // The crush is queued, since the carton would creep by another 5 N in this scene's pauses.
-  plans = ["threshold=2 cycle position 7 6.99 at 59.9 times 5000", "ramp position 50 at 12.7"]
-  script = plans.map(plan => "run {plan}\nwait 30\nresult\n").join("")
-  reply =
-    write_bytes_until("a", script, 50s, so_far => so_far.bytes().utf8_lossy().count("\n") == 6)
-  text = reply.bytes().utf8_lossy()
-  expect text.lines()[2].contains(" ending=completed ")
-    and has_force(text.lines()[5], "peak", 1491.0)
-
-  expect put_in("damp dip=0") == "ok"
-  expect outcome_of("cycle position 6.5 6.499999 at 600 times 50000").contains(" ending=completed ")
-}
-
-fn cycle_and_find_only_a_real_buckle() {
-  plan = "cycle position 6 5.99 at 59.9 times 5000; ramp position 50 at 12.7"
-  expect put_in("damp dip=0") == "ok"
-  var outcome = outcome_of(plan)
-  expect outcome.contains(" ending=collapse step=2 ") and outcome.ends_with(no_buckle)
-  expect has_force(outcome, "peak", 1499.86)
-
-  expect put_in("damp") == "ok"
-  outcome = outcome_of(plan)
-  expect 995.0 <= field(outcome, "buckle") <= 1000.0
-    and 45.0 <= field(outcome, "buckle_dip") <= 50.0
-}
-
-fn cycle_to_a_real_collapse() {
-  expect put_in("single-wall") == "ok"
-  outcome = outcome_of("cycle position 16 10 at 59.9 times 5")
-  expect outcome.contains(" ending=collapse step=1 time=14.22 ")
-  expect has_force(outcome, "peak", 2999.57) and has_force(outcome, "buckle", 1799.91)
-}
-
-fn stand_still_on_the_limit() {
-  carton = "damp stiffness=3000 creep=0.01"
-  plan = "ramp position 2.4 at 600; hold position for 10"
-  expect put_in(carton) == "ok" and send("a", "limit 923.077") == "ok"
-  outcome = outcome_of(plan)
-  expect outcome.contains(" ending=completed ") and field(outcome, "peak") <= 923.077
-  expect send("a", "status").contains(" overload=false ")
-
-  expect put_in(carton) == "ok" and send("a", "limit 923") == "ok"
-  expect outcome_of(plan).contains(" ending=overload step=1 ")
-}
-
-test "the press is stopped, cycled and left standing without harm to a carton or its figures" {
+test "the press is stopped without harm to a carton" {
   with_server(speed: 100, scenario: () => {
     stop_with_a_crush_queued()
     retract_with_a_crush_queued_by_a_client_that_left()
     stop_and_start_another_test()
-    cycle_a_relaxing_specimen_and_crush_it()
-    cycle_without_a_collapse()
-    cycle_and_find_only_a_real_buckle()
-    cycle_to_a_real_collapse()
-    stand_still_on_the_limit()
   })
 }

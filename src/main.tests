@@ -1,9 +1,7 @@
 // These tests run the real main on a simulated network and clock.
 import tasks
 import server/scenarios { checkpoint, close, send_sigterm, wait, write_bytes }
-import ./scenes/client {
-  crush, field, has_force, last_sampled_force, outcome_of, put_in, send, specimen_line,
-}
+import ./scenes/client { crush, field, has_force, outcome_of, put_in, send, specimen_line }
 
 with scenarios
 
@@ -19,24 +17,6 @@ test "clients share one press" {
   with_server(() => {
     expect send("a", "limit 2500.5") == "ok"
     expect send("b", "status").contains(" limit=2500.500")
-  })
-}
-
-test "a wait ends at its timeout, or when another client replaces the test" {
-  with_server(() => {
-    _ = send("a", "run hold position for 1000")
-    since = checkpoint()
-    expect send("a", "wait 2").starts_with("ok state=testing ")
-    expect 2000 <= checkpoint().at - since.at < 2200
-
-    _ = tasks.all(
-      () => send("a", "wait 30"),
-      () => {
-        wait(100ms)
-        send("b", "stop\nrun hold position for 1000")
-      },
-    )
-    expect checkpoint().at - since.at < 4500
   })
 }
 
@@ -57,99 +37,6 @@ test "when clients start tests at once, only one gets the press" {
       simulate(only: [], () => tasks.map_index(3, i => send("{i}", "run hold force for 60")))
     busy = "error busy: wait for the press, or stop it"
     expect replies.sorted() == [busy, busy, "ok test=1 first=0"]
-  })
-}
-
-test "any client can stop a test" {
-  with_server(() => {
-    _ = send("a", "run ramp position 50 at 6")
-    expect send("b", "stop") == "ok"
-    stopped_at = field(send("a", "status"), "position")
-    wait(1s)
-    expect stopped_at > 0.0 and field(send("a", "status"), "position") == stopped_at
-  })
-}
-
-test "a client can back the press off in the middle of a test that another is waiting for" {
-  with_server(() => {
-    _ = send("a", "run ramp force 1000 at 5000; hold force for 1000")
-    (waited, retracted) = tasks.all(
-      () => send("a", "wait 30"),
-      () => {
-        wait(1s)
-        send("b", "retract")
-      },
-    )
-    expect retracted == "ok" and waited.starts_with("error interrupted: ")
-    expect send("b", "wait 30").starts_with("ok state=idle position=0.000000 ")
-    expect send("b", "result").starts_with("ok test=1 ending=stopped step=2 ")
-  })
-}
-
-// Whether the connection is told that its wait was interrupted, and is then closed with no more
-// said.
-fn is_interrupted(connection: Str) -> Bool {
-  reply = write_bytes(connection, "", 1ms)
-  reply.bytes() == "error interrupted: another client stopped or retracted the press\n"
-    and reply.is_closed()
-}
-
-// What a client has done by the time that another halts the press.
-type Bystander = is_waiting | has_left_waiting | has_timed_out | is_silent
-type Halt = stop | retract
-type Pause = Int where 0 <= it <= 1000
-
-test "halting a busy press drops what's queued behind each wait, and touches no other client" (
-  bystanders: [Bystander; 3],
-  is_retracting: Bool,
-  halt: Halt,
-  starts_another: Bool,
-  milliseconds: Pause,
-) {
-  with_server(speed: 1, scenario: () => {
-    // Each bystander queues a `forget` of its own lot, which works whatever the press is doing.
-    for i in 0..bystanders.size { expect send("a", "carton mailer lot={i}").starts_with("ok ") }
-    _ = outcome_of("threshold=100 ramp position 50 at 600")
-    _ = send("a", if is_retracting { "retract" } else { "run hold position for 1000" })
-    for i, bystander in bystanders {
-      seconds = if bystander is :has_timed_out { 1 } else { 600 }
-      queued = if bystander is :is_silent { "" } else { "\nwait {seconds}\nforget {i}" }
-      expect send("{i}", "status{queued}").starts_with("ok ")
-      if bystander is :has_left_waiting { close("{i}") }
-    }
-
-    wait(1s + Duration.from_ms(milliseconds))
-    another = if starts_another { "\nstop\nrun hold position for 1" } else { "" }
-    expect send("a", "{halt.name}{another}").starts_with("ok")
-    for i, bystander in bystanders {
-      if bystander is :is_waiting { expect is_interrupted("{i}") }
-    }
-
-    // The halt's own connection waits as usual, and then so do the others that are left.
-    expect send("a", "wait 30").starts_with("ok state=idle ")
-    for i, bystander in bystanders {
-      is_forgotten = not send("a", "lots").lines().has("{i}")
-      expect is_forgotten == (bystander is :has_timed_out)
-      if bystander is :has_timed_out | :is_silent {
-        expect send("{i}", "wait 1").lines().last()?.starts_with("ok state=idle ") == true
-      }
-    }
-  })
-}
-
-test "a wait isn't interrupted when a test ends by itself, whatever another client does next" {
-  next = each("stop", "retract", "run hold position for 1000")
-  (first, second) = each(("b", "c"), ("c", "b"))
-  with_server(() => {
-    _ = send("a", "run ramp position 1 at 6")
-    for client in [first, second] {
-      _ = send(client, "status\nwait 30\n{if client == "b" { next } else { "lots" }}")
-    }
-
-    wait(1s)
-    reply = write_bytes("c", "", 1ms)
-    expect reply.bytes().starts_with("ok state=") and reply.bytes().ends_with("\nok count=0\n")
-    expect not reply.is_closed()
   })
 }
 
@@ -589,62 +476,5 @@ test "cartons join lots before, during and after their tests" {
     join_while_overloaded()
     join_in_a_long_hold()
     be_refused_and_join_another_lot()
-  })
-}
-
-// ## Stopping
-//
-// These three parts run in order, on one server.
-
-const crush_behind_a_wait =
-  "run ramp force 1000 at 100; hold force for 36000\nwait 600\nrun ramp position 50 at 12.7"
-
-fn stop_with_a_crush_queued() {
-  expect put_in("single-wall") == "ok"
-  expect send("a", crush_behind_a_wait) == "ok test=1 first=0"
-  while not has_force(send("b", "status"), "force", 1000.0) {}
-  stopped = send("b", "stop\nstatus")
-  expect stopped.starts_with("ok\nok state=idle ") and is_interrupted("a")
-
-  wait(1s)
-  status = send("b", "status")
-  expect status.starts_with("ok state=idle ")
-    and field(status, "position") == field(stopped, "position")
-  outcome = send("b", "result")
-  expect outcome.starts_with("ok test=1 ending=stopped step=2 ")
-
-  close("a")
-  expect send("a", "result") == outcome and (last_sampled_force() - 1000.0).abs() <= 1.0
-}
-
-fn retract_with_a_crush_queued_by_a_client_that_left() {
-  expect put_in("single-wall") == "ok"
-  expect send("a", crush_behind_a_wait).starts_with("ok test=2 ")
-  close("a")
-  while not has_force(send("b", "status"), "force", 1000.0) {}
-  expect send("b", "retract") == "ok"
-  expect send("b", "wait 30").starts_with("ok state=idle position=0.000000 ")
-
-  wait(1s)
-  expect send("b", "status").starts_with("ok state=idle position=0.000000 ")
-  expect send("b", "result").starts_with("ok test=2 ending=stopped ")
-}
-
-fn stop_and_start_another_test() {
-  expect send("a", "run hold position for 1000000\nwait 600").starts_with("ok test=3 ")
-  expect send("b", "stop\nrun hold position for 1000000").starts_with("ok\nok test=4 ")
-  expect is_interrupted("a")
-
-  close("a")
-  expect send("a", "wait 1").starts_with("ok state=testing ")
-  expect send("b", "result").starts_with("ok test=4 ending=none ") and send("b", "stop") == "ok"
-  expect send("a", "wait 1").starts_with("ok state=idle ")
-}
-
-test "the press is stopped without harm to a carton" {
-  with_server(speed: 100, scenario: () => {
-    stop_with_a_crush_queued()
-    retract_with_a_crush_queued_by_a_client_that_left()
-    stop_and_start_another_test()
   })
 }

@@ -26,6 +26,14 @@ pub fn outcome_of(plan: Str) -> Text {
 
 pub fn crush() -> Text { outcome_of("ramp position 50 at 12.7") }
 
+// Begins lot A with cartons of about 3000 N, 2800 N and 3300 N, in a new server's tests 1 to 3.
+pub fn crush_three_specimens() {
+  for index, peak in [3000, 2800, 3300] {
+    expect put_in("single-wall peak={peak} lot=A") == "ok specimen={index + 1}"
+    _ = crush()
+  }
+}
+
 // Runs each plan in turn on a new server's carton, and returns the last result.
 pub fn outcome_on(carton: Str, plans: [Str], limit: F64? = none) -> Text {
   var outcome = ""

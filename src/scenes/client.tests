@@ -1,6 +1,6 @@
 // What the scenes share: a client's steps, and ways to read its replies. A step that isn't given a
 // connection uses the one named "a".
-import server/scenarios { write_bytes }
+import server/scenarios { write_bytes, write_bytes_until }
 import ../main { with_server }
 
 // ## Steps
@@ -8,6 +8,15 @@ import ../main { with_server }
 // Sends a line on the named connection, which stays open, and returns the reply.
 pub fn send(connection: Str, line: Str) -> Text {
   write_bytes(connection, "{line}\n", 50s).bytes().utf8_lossy().trim_end()
+}
+
+// Sends the commands with no pause between them, and returns each one's one-line reply.
+pub fn send_together(commands: [Str]) -> List<Text> {
+  reply = write_bytes_until("a", "{commands.join("\n")}\n", 50s, so_far => {
+    so_far.bytes().utf8_lossy().count("\n") == commands.size
+  })
+
+  reply.bytes().utf8_lossy().lines().map(line => copy line)
 }
 
 // Backs the press off and sends `carton`, whose reply it returns.

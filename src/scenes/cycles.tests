@@ -1,8 +1,8 @@
 // Brisk position cycles, whose last tick may go less far than the carton creeps.
-import server/scenarios { write_bytes_until }
+import server/scenarios
 import ../main { with_server }
 import ./client {
-  crush, field, has_force, no_buckle, outcome_of, outcome_on, put_in, specimen_line,
+  crush, field, has_force, no_buckle, outcome_of, outcome_on, put_in, send_together, specimen_line,
 }
 
 with scenarios
@@ -21,16 +21,14 @@ test "short cycles leave a relaxing specimen unbroken, and its strength comes fr
 }
 
 test "a carton that relaxes by more than the threshold in short cycles still bears its peak" {
-  // The crush is queued, since the carton would creep by another 5 N in this scene's pauses.
   plans = ["threshold=2 cycle position 7 6.99 at 59.9 times 5000", "ramp position 50 at 12.7"]
-  script = plans.map(plan => "run {plan}\nwait 30\nresult\n").join("")
   with_server(speed: 100, scenario: () => {
     expect put_in("damp dip=0") == "ok"
-    reply =
-      write_bytes_until("a", script, 50s, so_far => so_far.bytes().utf8_lossy().count("\n") == 6)
-    text = reply.bytes().utf8_lossy()
-    expect text.lines()[2].contains(" ending=completed ")
-      and has_force(text.lines()[5], "peak", 1491.0)
+
+    // The crush is queued, since the carton would creep by another 5 N in this scene's pauses.
+    lines =
+      send_together(["run {plans[0]}", "wait 30", "result", "run {plans[1]}", "wait 30", "result"])
+    expect lines[2].contains(" ending=completed ") and has_force(lines[5], "peak", 1491.0)
   })
 }
 

@@ -48,6 +48,12 @@ test "a dip that's still there when the test ends isn't a buckle" {
   expect outcome.contains(" ending=completed ") and outcome.ends_with(no_buckle)
 }
 
+test "a carton whose peak is under its buckle never recovers" {
+  expect outcome_on("single-wall peak=1000", ["ramp position 50 at 12.7"])
+    == "ok test=1 ending=collapse step=1 time=33.99 peak=1796.809 peak_deflection=5.611520"
+      + " stiffness=500.0 buckle=none buckle_dip=none"
+}
+
 test "a crushed carton stays crushed until it's replaced" {
   with_server(() => {
     _ = outcome_of("ramp position 50 at 600")

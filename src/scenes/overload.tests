@@ -24,6 +24,23 @@ test "an overload stops the press, which can be backed off and reset" {
   })
 }
 
+test "a limit below the force is an overload, which only a reset clears" {
+  with_server(speed: 100, scenario: () => {
+    expect send("a", "carton single-wall creep=0") == "ok"
+    _ = outcome_of("ramp position 4.1 at 600")
+    expect send("a", "limit 999.999") == "ok"
+    expect send("a", "status").contains(" force=1000.000 limit=999.999 overload=true ")
+    expect send("a", "run hold force for 1").starts_with("error overload: ")
+    expect send("a", "run hold position for 1") == "ok test=2 first=5"
+    expect send("a", "wait 30").starts_with("ok state=idle ")
+    expect send("a", "result").starts_with("ok test=2 ending=completed ")
+    expect send("a", "reset").starts_with("error overload: ")
+
+    expect send("a", "limit 1000") == "ok" and send("a", "status").contains(" overload=true ")
+    expect send("a", "reset") == "ok" and send("a", "status").contains(" overload=false ")
+  })
+}
+
 test "a reset doesn't put the load back on while a slow force ramp is backing off" {
   with_server(() => {
     expect send("a", "carton damp") == "ok"

@@ -3,7 +3,7 @@ import tasks
 import server/scenarios { wait }
 import ../main { with_server }
 import ../units
-import ./client { field, send }
+import ./client { field, outcome_of, send }
 
 with scenarios
 
@@ -52,5 +52,13 @@ test "a slow reader is told exactly what it lost, and a quick one beside it lose
     (quick, slow) =
       tasks.all(() => follow_samples("quick", 1000, 0s), () => follow_samples("slow", 1000, 300ms))
     expect quick == 0 and slow > 0
+  })
+}
+
+test "a buffer of one keeps only the latest sample" {
+  with_server(speed: 100, buffer: 1, scenario: () => {
+    _ = outcome_of("hold position for 3")
+    expect send("a", "samples 0 10").lines()
+      == ["ok count=1 lost=29 next=30", "29 1 1 3.00 0.000000 0.000000 0.000"]
   })
 }

@@ -2,7 +2,7 @@
 import tasks
 import server/scenarios { checkpoint, close, wait, write_bytes }
 import ../main { with_server }
-import ./client { field, has_force, last_sampled_force, outcome_of, send }
+import ./client { field, has_force, last_sampled_force, outcome_of, send, send_together }
 
 with scenarios
 
@@ -66,6 +66,36 @@ test "a client can back the press off in the middle of a test that another is wa
     expect retracted == "ok" and waited.starts_with("error interrupted: ")
     expect send("b", "wait 30").starts_with("ok state=idle position=0.000000 ")
     expect send("b", "result").starts_with("ok test=1 ending=stopped step=2 ")
+  })
+}
+
+test "a retraction keeps the press busy, and can be stopped partway" {
+  with_server(speed: 1, scenario: () => {
+    expect send("a", "carton single-wall creep=0") == "ok"
+    outcome = outcome_of("threshold=100 ramp position 30 at 600")
+    expect outcome.starts_with("ok test=1 ending=completed step=1 time=3.00 peak=2987.693 ")
+    expect send("a", "retract") == "ok"
+    for line in ["run hold position for 1", "limit 500", "carton mailer"] {
+      expect send("a", line).starts_with("error busy: ")
+    }
+
+    wait(600ms)
+    expect send("a", "stop") == "ok"
+    status = send("a", "status")
+    expect status.starts_with("ok state=idle ") and 0.0 < field(status, "position") < 30.0
+
+    wait(1s)
+    expect send("a", "status") == status and send("a", "result") == outcome
+    expect send("a", "carton mailer").starts_with("error not_raised: ")
+  })
+}
+
+test "a client's own stop doesn't cut it off" {
+  with_server(speed: 100, scenario: () => {
+    lines = send_together(["run hold position for 1000000", "wait 1", "stop", "result"])
+    expect lines[0] == "ok test=1 first=0" and lines[1].starts_with("ok state=testing ")
+    expect lines[2] == "ok" and lines[3].starts_with("ok test=1 ending=stopped ")
+    expect send("a", "status").starts_with("ok state=idle ")
   })
 }
 

@@ -1,3 +1,5 @@
+pub const steady: Design = Design { ..single_wall, creep: 0 }
+
 test "a new carton takes up its slack, buckles, recovers and collapses" {
   carton = Carton(single_wall)
   expect carton.force_at(0) == 0
@@ -11,7 +13,7 @@ test "a new carton takes up its slack, buckles, recovers and collapses" {
 }
 
 test "a carton keeps its dent, and is no stronger when it's loaded again" {
-  var carton = Carton(Design { ..single_wall, creep: 0 })
+  var carton = Carton(steady)
   carton.bear(15.552)
   carton.bear(0)
   expect carton.dent == 11.551999

@@ -1,6 +1,4 @@
-import ./carton { single_wall }
-
-const steady: Design = Design { ..single_wall, creep: 0 }
+import ./carton { steady }
 
 test "the frame's flex is taken off the crosshead's travel" {
   var frame = Frame(steady)

@@ -1,10 +1,4 @@
-import ./specimen { Peak }
-
-fn tested(force: Force, is_collapse: Bool = true) -> Specimen {
-  var specimen = Specimen()
-  specimen.record(Peak { test: 1, force, deflection: 1 }, is_collapse)
-  specimen
-}
+import ./specimen { tested }
 
 test "only collapsed specimens that aren't excluded are reported" {
   var spoiled = tested(100)

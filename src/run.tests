@@ -1,7 +1,6 @@
-import ./carton { Design, single_wall }
+import ./carton { Design, single_wall, steady }
 import ./replies
 
-const steady: Design = Design { ..single_wall, creep: 0 }
 const damp: Design = Design { ..single_wall, creep: 1 }
 const crush: Step = :once(:ramp_position(100, 60))
 

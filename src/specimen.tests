@@ -1,5 +1,12 @@
 fn peak(test: Size, force: Force) -> Peak { Peak { test, force, deflection: 1 } }
 
+// A specimen that has had one test.
+pub fn tested(force: Force, is_collapse: Bool = true) -> Specimen {
+  var specimen = Specimen()
+  specimen.record(peak(1, force), is_collapse)
+  specimen
+}
+
 test "a specimen is unbroken once a test has ended, even one that never touched it" {
   var specimen = Specimen()
   expect specimen.state() == :untested and specimen.best is none

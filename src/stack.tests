@@ -1,10 +1,4 @@
-import ./specimen { Peak }
-
-fn tested(force: Force, is_collapse: Bool = true) -> Specimen {
-  var specimen = Specimen()
-  specimen.record(Peak { test: 1, force, deflection: 1 }, is_collapse)
-  specimen
-}
+import ./specimen { tested }
 
 fn three_of(force: Force) -> Specimens { [tested(force), tested(force), tested(force)] }
 

@@ -1,12 +1,39 @@
 import ./carton { Design, single_wall, steady }
 import ./replies
 
-const damp: Design = Design { ..single_wall, creep: 1 }
+// A single-wall carton with as much creep as is allowed.
+const creeping_wall: Design = Design { ..single_wall, creep: 1 }
+
+// It buckles at 1000 N, dips to 900 N, and soon creeps that far.
+const creeper: Design = Design {
+  slack: 0,
+  stiffness: 5000,
+  buckle: 1000,
+  dip: 10,
+  peak: 1100,
+  creep: 1,
+}
+
 const crush: Step = :once(:ramp_position(100, 60))
 
-fn run_on(edit frame: Frame, take steps: List<Step>, threshold: Threshold = 20) -> Run {
+fn never_early(_run: Run, _frame: Frame) -> Bool { false }
+
+fn ignore_tick(_run: Run, _frame: Frame) {}
+
+// Runs a test until it ends or `until` is true, and calls `each_tick` after each tick.
+fn run_on(
+  edit frame: Frame,
+  take steps: List<Step>,
+  threshold: Threshold = 20,
+  until: fn(Run, Frame) -> Bool = never_early,
+  each_tick: fn(Run, Frame) = ignore_tick,
+) -> Run {
   var run = Run(Plan { steps, settings: Settings { threshold } }, frame)
-  while run.ending is none { run.tick(edit frame) }
+  while run.ending is none and not until(run, frame) {
+    run.tick(edit frame)
+    each_tick(run, frame)
+  }
+
   run
 }
 
@@ -66,7 +93,7 @@ test "a rise counts when it's paused, or so slow that creep makes it waver" {
 }
 
 test "unloading parts two small rises, even if creep keeps the crosshead going down" {
-  var frame = Frame(damp)
+  var frame = Frame(creeping_wall)
   _ = run_on(edit frame, [:once(:ramp_force(2500, 500))])
   steps: List<Step> = [
     :once(:ramp_force(2515, 100)),
@@ -89,17 +116,17 @@ test "unloading and relaxing aren't a collapse, however much force they take off
     :once(:ramp_force(2400, 2)),  // This is so slow that creep keeps the crosshead going down.
   )
   steps: List<Step> = [:once(:ramp_force(2500, 500)), easing, :once(:hold(:force, 10))]
-  expect run_with(Design { ..damp, dip: 0 }, steps, threshold: 1).ending == :completed
+  expect run_with(Design { ..creeping_wall, dip: 0 }, steps, threshold: 1).ending == :completed
 }
 
 test "a carton creeps to collapse under a load that it bore at first" {
   holding: Leg = each(:hold(:force, 3600), :ramp_force(0, 0.1))
-  run = run_with(damp, [:once(:ramp_force(2700, 500)), :once(holding)])
+  run = run_with(creeping_wall, [:once(:ramp_force(2700, 500)), :once(holding)])
   expect run.ending == :collapse and run.step == 1 and 200 < run.time < 300
 }
 
 test "a carton that creeps away faster than the plate comes down has collapsed" {
-  run = run_with(damp, [:once(:ramp_force(2900, 500)), :once(:ramp_position(20, 0.01))])
+  run = run_with(creeping_wall, [:once(:ramp_force(2900, 500)), :once(:ramp_position(20, 0.01))])
   expect run.ending == :collapse and 2310 < run.dips.force < 2320
 }
 
@@ -117,7 +144,7 @@ test "a collapse is found when it's spread over many small pushes" {
 test "strength that creep took while the press stood still counts once the carton gives way" {
   (threshold, left): (Threshold, units.Force) = each((20, 2400), (78, 660))
   steps: List<Step> = [:once(:ramp_position(12, 60)), :once(:hold(:position, 120)), crush]
-  run = run_with(damp, steps, threshold)
+  run = run_with(creeping_wall, steps, threshold)
   expect run.ending == :collapse and left - 5 < run.dips.force <= left
 }
 
@@ -177,8 +204,7 @@ test "a force step that begins with the force right at the limit doesn't pass it
   limit = max(frame.force, 1)
   frame.set_limit(limit)
   leg: Leg = each(:hold(:force, 1), :ramp_force(limit - 0.001, 0.001))
-  var run = Run(Plan { steps: [:once(leg)] }, frame)
-  while run.ending is none and run.time < 1 { run.tick(edit frame) }
+  _ = run_on(edit frame, [:once(leg)], until: (run, _) => run.time >= 1)
   expect not frame.is_overloaded
 }
 
@@ -189,6 +215,8 @@ fn overloaded_creeper() -> Frame {
   expect run_on(edit frame, [:once(:ramp_position(1, 12.7))]).ending == :overload
   frame
 }
+
+type Tenths = Int where 0 <= it <= 10
 
 test "an overloaded press backs off to a force at any rate" (rate: servo.LoadRate, tenths: Tenths) {
   var frame = overloaded_creeper()
@@ -204,7 +232,6 @@ test "an overloaded press ends a test whose ramp it would have to push to finish
 }
 
 type Move = to_position(Tenths) | to_force(Tenths) | hold(servo.Mode)
-type Tenths = Int where 0 <= it <= 10
 
 fn Move.step(self) -> Step {
   match self {
@@ -234,7 +261,7 @@ test "the force's lag behind creep doesn't add up to a collapse or a buckle" {
   holds: List<Step> = [:once(:hold(:position, 0.1)), :once(:hold(:force, 0.5))]
   many_holds = each(stairs(2800, 100, 2), List.filled(100, holds).join([]))
   steps = [Step.once(:ramp_force(2800, 500))] + many_holds + [crush]
-  run = run_with(Design { ..damp, dip: 0 }, steps, threshold: 1)
+  run = run_with(Design { ..creeping_wall, dip: 0 }, steps, threshold: 1)
   expect run.ending == :collapse and run.step == steps.size - 1
   expect run.dips.first_buckle is none
 }
@@ -258,7 +285,7 @@ test "no force steps make a sound carton collapse or buckle" (moves: [Stair; 10]
 
 test "dips that a creeping carton recovers from don't add up to a collapse" {
   // A rehearsal finds the position of each crawl, which loses about 5 N.
-  design = Design { ..damp, dip: 0 }
+  design = Design { ..creeping_wall, dip: 0 }
   var frame = Frame(design), steps: List<Step> = [:once(:ramp_force(2800, 500))]
   _ = run_on(edit frame, steps)
   reload: List<Step> = [:once(:ramp_force(2000, 5000)), :once(:ramp_force(2600, 5000))]
@@ -297,12 +324,8 @@ test "a test shows the stiffness just if its own force rose by 20 N, whatever ca
   _ = run_on(edit frame, earlier.map(tens => Step.once(:ramp_force(units.Newtons(tens * 10), 500))))
 
   steps = targets.map(tens => Step.once(:ramp_force(units.Newtons(tens * 10), 500)))
-  var run = Run(Plan { steps }, frame), forces: List<units.Force> = [frame.force]
-  while run.ending is none {
-    run.tick(edit frame)
-    forces.push(frame.force)
-  }
-
+  var forces: List<units.Force> = [frame.force]
+  run = run_on(edit frame, steps, each_tick: (_, now) => forces.push(now.force))
   if longest_rise(forces) >= 20 {
     expect run.shows_stiffness(stiffness)
   } else {
@@ -313,22 +336,15 @@ test "a test shows the stiffness just if its own force rose by 20 N, whatever ca
 test "no test makes a carton look stiffer than it is" (design: Design, plans: [[Move; 3]; 2]) {
   var frame = Frame(design)
   for moves in plans {
-    var run = Run(Plan { steps: moves.map(move => move.step()) }, frame)
-    while run.ending is none and run.time < 10 { run.tick(edit frame) }
+    run = run_on(
+      edit frame,
+      moves.map(move => move.step()),
+      until: (so_far, _) => so_far.time >= 10,
+    )
     if run.gauge.steepest is some(measured) {
       expect F64(measured) <= F64(design.stiffness) * 1.001
     }
   }
-}
-
-// It buckles at 1000 N, dips to 900 N, and soon creeps that far.
-const creeper: Design = Design {
-  slack: 0,
-  stiffness: 5000,
-  buckle: 1000,
-  dip: 10,
-  peak: 1100,
-  creep: 1,
 }
 
 type HeavyLoad = Int where 920 <= it <= 995
@@ -350,12 +366,15 @@ test "a carton that buckles and bears its load again is reported, whatever it bo
   )
 
   // This stops before the corners fail, at 0.32 mm.
-  var frame = Frame(creeper), run = Run(Plan { steps: lead_in + [bearing] }, frame)
-  var lowest: units.Force = load
-  while run.ending is none and frame.deflection() < 0.3 {
-    run.tick(edit frame)
-    if run.step == lead_in.size { lowest = min(lowest, frame.force) }
-  }
+  var frame = Frame(creeper), lowest: units.Force = load
+  run = run_on(
+    edit frame,
+    lead_in + [bearing],
+    until: (_, now) => now.deflection() >= 0.3,
+    each_tick: (so_far, now) => {
+      if so_far.step == lead_in.size { lowest = min(lowest, now.force) }
+    },
+  )
 
   expect run.ending is none
   expect run.dips.first_buckle is some(buckle)
@@ -365,11 +384,10 @@ test "a carton that buckles and bears its load again is reported, whatever it bo
 
 // All that a test shows apart from its step numbers: each tick's readings, and then its result.
 fn report_on(take frame: Frame, take steps: List<Step>) -> List<Text> {
-  var run = Run(Plan { steps }, frame), lines = List<Text>()
-  while run.ending is none {
-    run.tick(edit frame)
-    lines.push("{run.time} {frame.position} {frame.force}")
-  }
+  var lines = List<Text>()
+  run = run_on(edit frame, steps, each_tick: (so_far, now) => {
+    lines.push("{so_far.time} {now.position} {now.force}")
+  })
 
   lines + replies.outcome(1, run)
     .words()
@@ -378,6 +396,7 @@ fn report_on(take frame: Frame, take steps: List<Step>) -> List<Text> {
 }
 
 type Ticks = Int where 1 <= it <= 10
+type ShortWait = Int where 1 <= it <= 20
 
 test "splitting a force hold changes nothing, even in a buckle or a collapse" (
   newtons: HeavyLoad,
@@ -405,7 +424,6 @@ test "splitting a force hold changes nothing, even in a buckle or a collapse" (
 
 // A share of the carton's peak, and a hold that lets it creep from there.
 data Rest { load: Tenths, hold: servo.Mode, seconds: ShortWait }
-type ShortWait = Int where 1 <= it <= 20
 type Loss = Int where 1 <= it <= 75
 
 test "a carton collapses once it has lost the threshold, wherever it crept in between" (
@@ -421,17 +439,16 @@ test "a carton collapses once it has lost the threshold, wherever it crept in be
     ]
   }
 
+  steps.push(:once(:ramp_position(2, 12.7)))
+
   // A new carton shows what this one could bear at each deflection, which the press can't see.
   unused = carton.Carton(design)
-  settings = Settings { threshold: units.Percent(percent) }
   var frame = Frame(design), late_ticks = 0, has_lost_threshold = false
-  var run = Run(Plan { steps: steps + [:once(:ramp_position(2, 12.7))], settings }, frame)
-  while run.ending is none {
-    run.tick(edit frame)
-    strength = unused.force_at(frame.deflection())
-    has_lost_threshold = strength * 100 <= run.dips.peak * (100 - percent)
-    if has_lost_threshold and frame.force >= strength { late_ticks += 1 }
-  }
+  run = run_on(edit frame, steps, units.Percent(percent), each_tick: (so_far, now) => {
+    strength = unused.force_at(now.deflection())
+    has_lost_threshold = strength * 100 <= so_far.dips.peak * (100 - percent)
+    if has_lost_threshold and now.force >= strength { late_ticks += 1 }
+  })
 
   // Under force control, the crosshead takes a few ticks to speed up after a carton that gives way.
   expect run.ending == :collapse and has_lost_threshold and late_ticks <= 10
@@ -441,8 +458,8 @@ test "a buckle is reported after the load was eased down in stairs" {
   // It takes some 20 s to creep as far as its buckle, which is after the last stair.
   design = Design { ..creeper, stiffness: 200 }
   var frame = Frame(design)
-  var run = Run(Plan { steps: stairs(960, 12, 2) + [:once(:hold(:force, 600))] }, frame)
-  while run.ending is none and frame.deflection() < 7.9 { run.tick(edit frame) }
+  steps = stairs(960, 12, 2) + [:once(:hold(:force, 600))]
+  run = run_on(edit frame, steps, until: (_, now) => now.deflection() >= 7.9)
   expect run.dips.first_buckle is some(buckle) and (buckle.force - 938).abs() <= 1
 }
 
@@ -482,11 +499,9 @@ test "a carton that only relaxes in brisk position steps never dips" (
     }
   }
 
-  var run = Run(Plan { steps, settings: Settings { threshold: 1 } }, frame)
-  while run.ending is none {
-    run.tick(edit frame)
-    expect run.dips.dip() == 0
-  }
+  run = run_on(edit frame, steps, threshold: 1, each_tick: (so_far, _) => {
+    expect so_far.dips.dip() == 0
+  })
 
   expect run.ending == :completed and run.dips.first_buckle is none
 }

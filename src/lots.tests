@@ -7,7 +7,7 @@ test "each lot counts its specimens from 1, and lots are listed oldest first" {
   joins: List<(LotName, Int)> = [("b", 1), ("a", 1), ("b", 2), ("B", 1)]
   for (name, number) in joins {
     lots.put_in(name)
-    expect lots.in_press?.number == number
+    expect lots.in_press()?.number == number
   }
 
   expect lots.names() == ["b", "a", "B"]
@@ -31,10 +31,16 @@ test "what's found of the carton in the press is kept until the next one, even w
   lots.record(peak, is_collapse: false)
   lots.forget("a")
   lots.record(Peak { ..peak, test: 2, force: 400 }, is_collapse: true)
-  expect lots.found.state() == :collapsed and lots.found.best == peak
+  expect lots.carton is :loose(found) and found.has_collapsed and found.best == peak
 
-  if each(true, false) { lots.put_in("a") } else { lots.put_in(none) }
-  expect lots.found == Specimen()
+  if each(true, false) {
+    lots.put_in("a")
+  } else {
+    lots.put_in(none)
+    lots.join("a")
+  }
+
+  expect lots.specimens("a") == [Specimen {}]
 }
 
 test "there's room for 100 lots of 100, and a carton that doesn't fit leaves the last one in" {
@@ -44,11 +50,11 @@ test "there's room for 100 lots of 100, and a carton that doesn't fit leaves the
   }
 
   expect lots.put_in(each("1", "100", "101")) fails :no_room
-  expect lots.in_press == Label { lot: "100", number: 100 }
+  expect lots.in_press() == Label { lot: "100", number: 100 }
   expect lots.names() == List.filled_by(100, index => "{index + 1}")
 
   lots.put_in(none)
-  expect lots.in_press is none
+  expect lots.in_press() is none
 }
 
 test "forgetting a lot leaves another lot's specimen in the press" {
@@ -80,7 +86,7 @@ test "a join has the same room as a new carton, and one that's refused can try a
   lots.put_in(none)
   lots.record(peak, is_collapse: true)
   expect lots.join(full) fails :no_room
-  expect lots.in_press is none and lots.names().size == 100 and lots.specimens("1").size == 100
+  expect lots.in_press() is none and lots.names().size == 100 and lots.specimens("1").size == 100
 
   lots.join("2")
   expect lots.states("2") == [:untested, :collapsed]

@@ -6,7 +6,7 @@ import ./lots { Label, LotName, Lots }
 import ./refusal { Refusal }
 import ./run { Plan, Run }
 import ./samples { Buffer, Capacity, Sample }
-import ./specimen { Peak, Specimen }
+import ./specimen { Findings, Peak }
 import ./units { Force }
 
 pub shared port Bench = SharedState<Press>
@@ -83,48 +83,25 @@ pub type Press {
   claim every method except [load] { @most_borne == max(old @most_borne, @frame.force) }
   claim @frame.force <= @most_borne
   claim if @run is some(run) and run.ending is none { run.dips.peak <= @most_borne }
-  claim if @lots.found.best is some(peak) { peak.force <= @most_borne }
-  claim if @lots.in_press is some(label) and @lots.specimen(label)?.best is some(peak) {
-    peak.force <= @most_borne
-  }
+  claim @lots.found() is some(found) and if found.best is some(peak) { peak.force <= @most_borne }
 
   // A test counts as it ends, however it ends, and only for the carton that it was run on. Nothing
   // else changes what's known of a specimen.
   claim every method except [load] {
     if old @activity() is :testing and @run is some(run) and run.ending is some(ending) {
       spec peak = Peak { test: @test_count, force: run.dips.peak, deflection: run.peak_deflection }
-      @lots.found == (old @lots.found).after(peak, is_collapse: ending is :collapse)
+      @lots.found() == (old @lots.found())?.after(peak, is_collapse: ending is :collapse)
     } else {
-      @lots.found == old @lots.found
+      @lots.found() == old @lots.found()
     }
   }
-  claim every method except [load, join, set_excluded, forget] {
-    @lots.in_press == old @lots.in_press and every label: Label {
-      spec was = (old @lots).specimen(label)
-      if label == @lots.in_press
-          and old @activity() is :testing
-          and @run is some(run)
-          and run.ending is some(ending) {
-        spec peak = Peak {
-          test: @test_count,
-          force: run.dips.peak,
-          deflection: run.peak_deflection,
-        }
-
-        @lots.specimen(label) == was?.after(peak, is_collapse: ending is :collapse)
-      } else {
-        @lots.specimen(label) == was
-      }
-    }
-  }
+  claim every method except [load, join, set_excluded, forget] { @lots.is_otherwise_as(old @lots) }
 
   // A specimen's strength never changes once it has collapsed or left the press.
   claim every method {
     every label: Label {
       if (old @lots).specimen(label) is some(was) and @lots.specimen(label) is some(now) {
-        if was.has_collapsed or label != old @lots.in_press {
-          now.best == was.best and now.has_collapsed == was.has_collapsed
-        }
+        if was.found.has_collapsed or label != old @lots.in_press() { now.found == was.found }
       }
     }
   }
@@ -134,12 +111,12 @@ pub type Press {
   claim every method except [load] {
     every label: Label {
       if (old @lots).specimen(label) is none and @lots.specimen(label) is not none {
-        old @lots.in_press is none and @lots.in_press == label
+        old @lots.in_press() is none and @lots.in_press() == label
       }
     }
   }
   claim every method except [load] {
-    if old @lots.in_press is some(label) and @lots.in_press != label {
+    if old @lots.in_press() is some(label) and @lots.in_press() != label {
       @lots.specimen(label) is none
     }
   }
@@ -306,7 +283,7 @@ pub fn Press.load(edit self, design: Design, lot: LotName? = none) {
 
   // The new carton has borne nothing, and it's a new specimen if it's in a lot.
   claim if succeeds {
-    @most_borne == 0 and @lots.found == Specimen() and @lots.has_added(old @lots, lot)
+    @most_borne == 0 and @lots.found() == Findings() and @lots.has_added(old @lots, lot)
   }
 
   @check_idle()
@@ -321,7 +298,7 @@ pub fn Press.join(edit self, lot: LotName) {
   claim identical(self, Press { ..old self, lots: @lots })
 
   // It works whatever the press is doing.
-  claim succeeds == (old @lots.in_press is none and (old @lots).has_room(lot))
+  claim succeeds == (old @lots.in_press() is none and (old @lots).has_room(lot))
   claim if fails { identical(self, old self) }
   claim if succeeds { @lots.has_added(old @lots, lot) }
 

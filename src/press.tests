@@ -243,7 +243,8 @@ test "the lots agree with a plain record of every carton and test" (moves: [Move
 
     expect press.lots.names() == names
     for name in names {
-      expect press.lots.specimens(name).map(specimen => (specimen.state().name, specimen.best))
+      expect press.lots.specimens(name)
+          .map(specimen => (specimen.state().name, specimen.found.best))
         == model.members(name).map(index => model.cartons[index].state_and_strength())
     }
   }

@@ -37,8 +37,9 @@ pub fn page(page: Page) -> Text {
   text
 }
 
-pub fn carton(label: Label?) -> Text {
-  if label is some(joined) { "ok specimen={joined.number}\n" } else { "ok\n" }
+// Says which specimen the carton in the press has become, if it's in a lot.
+pub fn specimen_number(in_press: Label?) -> Text {
+  if in_press is some(label) { "ok specimen={label.number}\n" } else { "ok\n" }
 }
 
 pub fn lots(names: [Text]) -> Text {
@@ -51,7 +52,7 @@ pub fn specimens(lot: Specimens) -> Text {
   var text = "ok count={lot.size}\n"
   for index, specimen in lot {
     text.add("{index + 1} {specimen.state().name} ")
-    text.add(match specimen.best {
+    text.add(match specimen.found.best {
       some(peak) => "{peak.test} {peak.force} {peak.deflection}\n"
       none => "none none none\n"
     })

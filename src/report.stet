@@ -22,7 +22,7 @@ pub fn Report.new(lot: Specimens) -> Report {
 }
 
 fn reported_strength(specimen: Specimen) -> Force? {
-  if specimen.state() is :collapsed { specimen.best?.force } else { none }
+  if specimen.state() is :collapsed { specimen.found.best?.force } else { none }
 }
 
 fn mean(strengths: Strengths) -> Newtons? {

@@ -2,8 +2,8 @@ import ./specimen { tested }
 
 test "only collapsed specimens that aren't excluded are reported" {
   var spoiled = tested(100)
-  spoiled.set_excluded(true)
-  others: Specimens = [Specimen(), tested(50, is_collapse: false), spoiled]
+  spoiled.is_excluded = true
+  others: Specimens = [Specimen {}, tested(50, is_collapse: false), spoiled]
   expect Report(others) == Report { collapsed: 0, mean: none, sd: none, min: none, max: none }
   expect Report(others + [tested(700)])
     == Report { collapsed: 1, mean: 700, sd: none, min: 700, max: 700 }

@@ -19,16 +19,16 @@ pub data Stack { boxes: Int, load: Newtons, weakest: Int }
 
 // Whether a stack has to allow for this specimen.
 spec fn is_counted(specimen: Specimen) -> Bool {
-  not specimen.is_excluded and specimen.best is not none
+  not specimen.is_excluded and specimen.found.best is not none
 }
 
 // Whether this is the first of the counted specimens with the lowest strength.
 spec fn is_weakest(lot: [Specimen], index: Int) -> Bool {
   0 <= index < lot.size
     and is_counted(lot[index])
-    and lot[index].best is some(lowest)
+    and lot[index].found.best is some(lowest)
     and every other in 0..lot.size {
-      if is_counted(lot[other]) and lot[other].best is some(peak) {
+      if is_counted(lot[other]) and lot[other].found.best is some(peak) {
         peak.force > lowest.force or (peak.force == lowest.force and other >= index)
       }
     }
@@ -39,7 +39,7 @@ spec fn exact_load(boxes: Int, mass: Mass) -> Int { (boxes - 1) * mass.units * 9
 
 // Whether the bottom box's exact load, times the factor, isn't over this specimen's strength.
 spec fn bears(specimen: Specimen, boxes: Int, mass: Mass, factor: Factor) -> Bool {
-  specimen.best is some(peak)
+  specimen.found.best is some(peak)
     and exact_load(boxes, mass) * factor.units <= peak.force.units * 10_000_000
 }
 
@@ -93,14 +93,14 @@ fn find_weakest(lot: Specimens) -> (Size, Force)? {
 
 spec fn is_found(weakest: (Size, Force)?, lot: [Specimen]) -> Bool {
   match weakest {
-    some((index, strength)) => is_weakest(lot, index) and lot[index].best?.force == strength
+    some((index, strength)) => is_weakest(lot, index) and lot[index].found.best?.force == strength
     none => every specimen in lot { not is_counted(specimen) }
   }
 }
 
 fn trusted_strength(specimen: Specimen) -> Force? {
   match specimen.state() {
-    :unbroken | :collapsed => specimen.best?.force
+    :unbroken | :collapsed => specimen.found.best?.force
     :untested | :excluded => none
   }
 }

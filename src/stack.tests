@@ -4,8 +4,13 @@ fn three_of(force: Force) -> Specimens { [tested(force), tested(force), tested(f
 
 test "a stack goes by the first of the weakest collapsed or unbroken specimens, and takes three" {
   var spoiled = tested(100)
-  spoiled.set_excluded(true)
-  two: Specimens = [Specimen(), spoiled, tested(3000), tested(1000, is_collapse: each(true, false))]
+  spoiled.is_excluded = true
+  two: Specimens = [
+    Specimen {},
+    spoiled,
+    tested(3000),
+    tested(1000, is_collapse: each(true, false)),
+  ]
   expect Stack(two, 12, 4) fails :too_few
   expect Stack(two + [tested(1000)], 12, 4) == Stack { boxes: 3, load: 235.360, weakest: 4 }
 }

@@ -69,11 +69,11 @@ fn carry_out(edit connection: listener.Connection, command: Command) -> Text {
     :limit(limit) => shared_state.change(Bench, (press, _) => press.set_limit(limit))
     :carton(design, lot) => return shared_state.change(Bench, (press, _) => {
       press.load(design, lot)
-      replies.carton(press.lots.in_press)
+      replies.specimen_number(press.lots.in_press())
     })
     :join(lot) => return shared_state.change(Bench, (press, _) => {
       press.join(lot)
-      replies.carton(press.lots.in_press)
+      replies.specimen_number(press.lots.in_press())
     })
     :lots => return shared_state.read(Bench, press => replies.lots(press.lots.names()))
     :specimens(lot) => return read_lot(lot, replies.specimens)

@@ -11,7 +11,7 @@ import ./units { Force, Mm, MmPerMinute, Newtons, Percent, Position, give, sprin
 
 pub const max_stiffness = 5000
 
-// No carton creeps further than this in one tick.
+// No carton creeps further than this in one tick. It's the fastest `Creep`, rounded up.
 pub const max_creep: Mm = 0.000167
 
 pub type Slack = Mm where 0 <= it <= 20
@@ -128,10 +128,16 @@ pub type Carton {
 
 type Picometres = Int where 0 <= it < 1000
 
-// The force that the walls would give if they never dented any further, in millionths of a newton.
-pub spec fn Carton.elastic_force(self, deflection: Mm) -> Int {
-  (deflection - @dent).units * @design.stiffness
-}
+// Claims give the walls' forces in millionths of a newton, which keeps them exact. This is how much
+// harder the walls push back when they're squeezed by this much more.
+pub spec fn Carton.force_over(self, distance: Mm) -> Int { distance.units * @design.stiffness }
+
+// The force that the walls would give if they never dented any further.
+pub spec fn Carton.elastic_force(self, deflection: Mm) -> Int { @force_over(deflection - @dent) }
+
+// How far that can stay above a force that the carton has just borne. If it dented, `bear` leaves
+// it a nanometre of extra spring. If not, the force was only rounded down, by under 0.001 N.
+pub spec fn Carton.rounding(self) -> Int { max(@force_over(0.000001), 999) }
 
 pub fn Carton.new(design: Design) -> Carton { Carton { design, knots: design.knots() } }
 
@@ -207,14 +213,13 @@ proof fn rounded_slope_is_gradual(rise: Int, width: Int, along: Int) {
 
 // Spends one tick under a plate at this deflection.
 pub fn Carton.bear(edit self, deflection: Position) {
-  // It dents until that spring gives no more than it did, apart from a nanometre or 0.001 N.
-  claim @elastic_force(deflection)
-    <= (old self).force_at(deflection).units * 1000 + max(@design.stiffness, 999)
+  // It dents until that spring gives no more than it did, apart from rounding.
+  claim @elastic_force(deflection) <= (old self).force_at(deflection).units * 1000 + @rounding()
 
-  // It dents no further than that, apart from creep, which is at most 167 nm.
+  // It dents no further than that, apart from creep.
   claim {
     spec force = (old self).force_at(deflection)
-    force == 0 or @elastic_force(deflection) >= force.units * 1000 - 167 * @design.stiffness
+    force == 0 or @elastic_force(deflection) >= force.units * 1000 - @force_over(max_creep)
   }
 
   if deflection <= @dent { return }
@@ -231,7 +236,7 @@ pub fn Carton.bear(edit self, deflection: Position) {
 
 // Creep goes with the fourth power of the load, so half the load creeps a sixteenth as fast.
 fn Design.picometres_per_tick(self, force: Force) -> Int {
-  claim if force <= max(@buckle, @peak) { 0 <= result < 167_000 }
+  claim if force <= max(@buckle, @peak) { 0 <= result < max_creep.units * 1000 }
 
   full_rate = @creep.units * 1_000_000 / units.ticks_per_minute
   full_load = 10_000

@@ -1,6 +1,6 @@
 // The press's hardware: a crosshead that drives the upper plate, a load cell, and the overload
 // interlock. No other module can move the crosshead, so nothing gets around the interlock.
-import ./carton { Carton, Design }
+import ./carton { Carton, Design, max_creep }
 import ./units { Deflection, Force, Mm, Newtons, Position, stroke }
 
 // In N/mm. The frame is a spring too, so the plate goes less far than the crosshead does.
@@ -49,22 +49,25 @@ pub type Frame {
   claim if @force > 0 {
     @position > 0
       and @carton.elastic_force(@deflection())
-        >= @force.units * 1000 - 167 * @carton.design.stiffness
+        >= @force.units * 1000 - @carton.force_over(max_creep)
   }
 
-// Whether the carton has dented enough to account for this reading, apart from a nanometre, and
-// another or 0.001 N. That's true of each reading as it's taken, and stays true, since a dent never
-// comes out.
+// Whether the carton has dented enough to account for this reading. Besides the carton's own
+// rounding, that allows for a deflection that's a nanometre past the plate. It's true of each
+// reading as it's taken, and stays true, since a dent never comes out.
 pub spec fn Frame.has_borne(self, force: Force, deflection: Mm) -> Bool {
-  spec nanometre = @carton.design.stiffness
-  @carton.elastic_force(deflection) <= force.units * 1000 + nanometre + max(nanometre, 999)
+  spec allowance = @carton.rounding() + @carton.force_over(0.000001)
+  @carton.elastic_force(deflection) <= force.units * 1000 + allowance
 }
 
-// Whether the reading is the most that this carton can bear, within 2 nm of this deflection.
+// Whether the deflection is at `plate`, or up to 2 nm past it. One nanometre is because the plate
+// only stops at whole ones. The other is flex that's left out when a still crosshead keeps its
+// reading.
+pub spec fn Frame.is_near(self, plate: Position) -> Bool { 0 <= @deflection() - plate <= 0.000002 }
+
+// Whether the reading is the most that this carton can bear at the deflection.
 pub spec fn Frame.is_at_strength(self, carton: Carton) -> Bool {
-  any plate: Position {
-    0 <= @deflection() - plate <= 0.000002 and carton.strength_at(plate) == @force
-  }
+  any plate: Position { @is_near(plate) and carton.strength_at(plate) == @force }
 }
 
 pub fn Frame.new(design: Design) -> Frame { Frame { carton: Carton(design) } }
@@ -80,22 +83,14 @@ pub fn Frame.drive(edit self, travel: Mm) {
     @position == min(old @position + min(travel, max_travel), stroke)
   }
 
-  // The deflection is the carton's: squeezed that far, to within 2 nm, it gives the force that's
-  // read.
+  // The deflection is the carton's: squeezed that far, it gives the force that's read.
   claim if @position != old @position or @force != old @force {
-    any plate: Position {
-      0 <= @deflection() - plate <= 0.000002 and (old @carton).force_at(plate) == @force
-    }
+    any plate: Position { @is_near(plate) and (old @carton).force_at(plate) == @force }
   }
 
-  // A reading that stays as it was may be between the forces at two such nanometres.
-  claim any plate: Position {
-    0 <= @deflection() - plate <= 0.000002 and (old @carton).force_at(plate) >= @force
-  }
-
-  claim any plate: Position {
-    0 <= @deflection() - plate <= 0.000002 and (old @carton).force_at(plate) <= @force
-  }
+  // A reading that stays as it was may be between the forces at two such places.
+  claim any plate: Position { @is_near(plate) and (old @carton).force_at(plate) >= @force }
+  claim any plate: Position { @is_near(plate) and (old @carton).force_at(plate) <= @force }
 
   // That force is no more than a spring of the carton's stiffness would give.
   claim if @force > 0 {
@@ -108,7 +103,7 @@ pub fn Frame.drive(edit self, travel: Mm) {
   }
 
   // Nor can it make the force fall once the crosshead comes down by more than any carton creeps.
-  claim if @position - old @position > 0.000167 and @force < old @force {
+  claim if @position - old @position > max_creep and @force < old @force {
     @is_at_strength(old @carton)
   }
 

@@ -10,6 +10,7 @@
 // Creep can also take strength that no dip shows, under a lighter load or a plate that stands
 // still. That comes out when the carton gives way: the plate outruns any creep, and the force still
 // doesn't rise. That force is all the strength that's left, so it's judged against the peak itself.
+import ./effort { Push }
 import ./units { Force, Newtons, Percent }
 
 pub type Threshold = Percent where 1 <= it <= 100
@@ -72,7 +73,7 @@ pub type Dips {
   // lower down, after the press had taken some force off.
   fell_from: Force = 0,
 
-  // Whether the latest force was within 1 N of a load that the press was aiming for.
+  // Whether the latest force was within 1 N of a load that the press was pushing for.
   is_on_load: Bool = false,
 
   history: ProofOnly<History> =
@@ -121,24 +122,19 @@ pub fn Dips.new(threshold: Threshold) -> Dips {
 // How much force the carton has lost under a push, and not won back.
 pub fn Dips.dip(self) -> Force { @earlier_loss + (@crest - @force) }
 
-pub fn Dips.observe(
-  edit self,
-  force: Force,
-  is_pushing: Bool,
-  is_on_load: Bool = false,
-  outruns_creep: Bool = false,
-) {
+// `push` is none if the press wasn't pushing in this tick.
+pub fn Dips.observe(edit self, force: Force, push: Push?) {
   claim @force == force and @peak == max(old @peak, force) and @threshold == old @threshold
-  claim @is_giving_way == (is_pushing and outruns_creep and 0 < force <= old @force)
+  claim @is_giving_way == (push?.is_brisk == true and 0 < force <= old @force)
 
   // The dip only grows by force that's lost under a push.
-  claim @dip() <= old @dip() + if is_pushing { max(old @force - force, 0) } else { 0 }
+  claim @dip() <= old @dip() + if push is not none { max(old @force - force, 0) } else { 0 }
 
   // All of that force counts.
-  claim if is_pushing and force <= old @force { @dip() == old @dip() + (old @force - force) }
+  claim if push is not none and force <= old @force { @dip() == old @dip() + (old @force - force) }
 
   // So in one unbroken push, the dip is simply the drop from the peak.
-  claim if is_pushing and old @dip() == old @peak - old @force { @dip() == @peak - force }
+  claim if push is not none and old @dip() == old @peak - old @force { @dip() == @peak - force }
 
   // Small dips never add up: one that was over 1 N is gone once the force is back where it began.
   claim if old @dip() > 1 and force >= old @fell_from { @dip() <= 1 }
@@ -148,15 +144,15 @@ pub fn Dips.observe(
 
   // A push that ends on its load, within 1 N of its top, leaves no loss behind. Any other leaves
   // all of it, so a collapse can't hide in many small pushes.
-  claim @is_on_load == is_on_load
-  claim if not is_pushing {
+  claim @is_on_load == (push?.is_on_load == true)
+  claim if push is none {
     spec was_only_lag = old @is_on_load and old @crest - old @force <= 1
     spec left = if was_only_lag { old @earlier_loss } else { old @dip() }
     @dip() == if force <= old @force { left } else { min(left, max(old @lost_from - force, 0)) }
   }
 
   // Easing off or holding still never makes a sound carton count as collapsed.
-  claim if not is_pushing and not old @has_collapsed() { not @has_collapsed() }
+  claim if push is none and not old @has_collapsed() { not @has_collapsed() }
 
   // A dip that has been over 1 N and at least 1% deep is reported once the force is back within 1 N
   // of the peak. If it's all in the present push, the top of that push is enough.
@@ -195,7 +191,7 @@ pub fn Dips.observe(
   claim if old @first_buckle is not none { @first_buckle == old @first_buckle }
 
   was_only_lag = @is_on_load and @crest - @force <= recovery_margin
-  loss = if is_pushing or was_only_lag { @earlier_loss } else { @dip() }
+  loss = if push is not none or was_only_lag { @earlier_loss } else { @dip() }
 
   // A dip that never left the margin has to pass the peak.
   if force > @peak or (@deepest > recovery_margin and force >= @fell_from - recovery_margin) {
@@ -211,11 +207,11 @@ pub fn Dips.observe(
     @deepest = 0
   }
 
-  @crest = if is_pushing { max(@crest, force) } else { force }
+  @crest = if push is not none { max(@crest, force) } else { force }
   @earlier_loss = min(loss, max(@lost_from - @crest, 0))
-  @is_giving_way = is_pushing and outruns_creep and 0 < force <= @force
+  @is_giving_way = push?.is_brisk == true and 0 < force <= @force
   @force = force
-  @is_on_load = is_on_load
+  @is_on_load = push?.is_on_load == true
   fall = @crest - force
   @deepest = max(@deepest, @earlier_loss + fall)
 

@@ -1,5 +1,5 @@
 fn Dips.push(edit self, forces: [Force]) {
-  for force in forces { @observe(force, is_pushing: true) }
+  for force in forces { @observe(force, Push {}) }
 }
 
 fn pushed(forces: [Force]) -> Dips {
@@ -38,7 +38,7 @@ test "a dip of 1 N or less has to pass the peak" {
 
 test "a dip under a lighter load only has to get back to that load" {
   var dips = pushed([1000, 999.5])
-  dips.observe(800, is_pushing: false)
+  dips.observe(800, push: none)
   dips.push([800, 700, 798.999])
   expect dips.first_buckle is none
 
@@ -48,7 +48,7 @@ test "a dip under a lighter load only has to get back to that load" {
 
 test "an interrupted dip still has to get back to where it began" {
   var dips = pushed([1000, 995])
-  dips.observe(0, is_pushing: false)
+  dips.observe(0, push: none)
   dips.push([995, 900, 998])
   expect dips.first_buckle is none
 
@@ -60,7 +60,7 @@ test "a dip that begins in short pushes under a lighter load fell from that load
   var dips = pushed([1000])
   pushes: List<List<Force>> = [[800, 799.4], [799.4, 798.8], [798.8, 700, 799]]
   for forces in pushes {
-    dips.observe(500, is_pushing: false)
+    dips.observe(500, push: none)
     dips.push(forces)
   }
 
@@ -70,7 +70,7 @@ test "a dip that begins in short pushes under a lighter load fell from that load
 test "interrupted dips under a lighter load don't add up if the carton recovers between them" {
   var dips = pushed([1000, each(1000, 999.5)])
   for _ in 0..100 {
-    dips.observe(0, is_pushing: false)
+    dips.observe(0, push: none)
     dips.push([500, 495])
   }
 
@@ -79,7 +79,7 @@ test "interrupted dips under a lighter load don't add up if the carton recovers 
 
 test "a dip outlasts an unloading, which adds nothing to it" {
   var dips = pushed([1000, 900])
-  dips.observe(0, is_pushing: false)
+  dips.observe(0, push: none)
   dips.push([100, 900])
   expect dips.dip() == 100 and not dips.has_collapsed()
 
@@ -91,13 +91,13 @@ test "a push only leaves no loss if it ends on its load, and within 1 N of its t
   (force, is_on_load, left): (Force, Bool, Force) =
     each((999, true, 0), (999, false, 1), (998.999, true, 1.001))
   var dips = pushed([1000])
-  dips.observe(force, is_pushing: true, is_on_load)
-  dips.observe(500, is_pushing: false)
+  dips.observe(force, Push { is_on_load })
+  dips.observe(500, push: none)
   expect dips.dip() == left
 }
 
 test "a carton that gives way has lost all that's between its force and the peak" {
-  (before, force, outruns_creep, has_collapsed): (Force, Force, Bool, Bool) = each(
+  (before, force, is_brisk, has_collapsed): (Force, Force, Bool, Bool) = each(
     (801, 800, true, true),
     (801, 800.001, true, false),
     (801, 800, false, false),
@@ -106,14 +106,14 @@ test "a carton that gives way has lost all that's between its force and the peak
     (0, 0, true, false),
   )
   var dips = pushed([1000])
-  dips.observe(before, is_pushing: false)
-  dips.observe(force, is_pushing: true, outruns_creep: outruns_creep)
+  dips.observe(before, push: none)
+  dips.observe(force, Push { is_brisk })
   expect dips.has_collapsed() == has_collapsed
 }
 
 test "a wobble far below an earlier peak is only as deep as the wobble" {
   var dips = pushed([1000])
-  dips.observe(300, is_pushing: false)
+  dips.observe(300, push: none)
   for _ in 0..100 { dips.push([300, 290]) }
   expect dips.dip() == 10
 }

@@ -1,13 +1,10 @@
 // One test: it follows a plan's steps a tick at a time, and decides when it's over.
 import ./dips { Dips, Threshold }
+import ./effort { Effort, Motion }
 import ./frame { Frame, Limit }
 import ./gauge { Gauge, Reading }
 import ./servo { Leg, Period, Servo }
 import ./units { Mm, Seconds, after_tick, stroke }
-
-// In one tick, which makes 1.8 mm/min. That's so much more than any carton creeps that even the
-// softest pushes back harder, if it can.
-const brisk_travel: Mm = 0.0003
 
 pub type Repeats = Int where 1 <= it <= 1_000_000
 pub type Step = once(Leg) | cycle(there: Leg, back: Leg, times: Repeats)
@@ -106,7 +103,7 @@ pub fn Run.new(take plan: Plan, frame: Frame) -> Run {
 
   first_leg = plan.steps[0].leg(0) else panic("every step has a leg")
   var dips = Dips(plan.settings.threshold)
-  dips.observe(frame.force, is_pushing: false)
+  dips.observe(frame.force, push: none)
   servo = Servo(first_leg, frame.position, frame.force)
   gauge = Gauge(frame.force, frame.deflection())
   Run { plan, servo, dips, gauge, peak_deflection: frame.deflection() }
@@ -199,12 +196,14 @@ pub fn Run.tick(edit self, edit frame: Frame) {
   claim before Dips.observe(dips) { identical(dips, old @dips) }
   claim before Gauge.observe(gauge) { identical(gauge, old @gauge) }
   claim every Servo.next_travel(servo) returned _ {
-    every Dips.observe(dips, force, is_pushing, is_on_load, outruns_creep) returned _ {
+    every Dips.observe(dips, force, push) returned _ {
       identical(dips, @dips)
         and force == frame.force
-        and is_pushing == pushes(servo, old frame, frame)
-        and is_on_load == (servo.controls_force() and -1 <= servo.setpoint - force <= 1)
-        and outruns_creep == (frame.position - old frame.position >= 0.0003)
+        and (push is not none) == pushes(servo, old frame, frame)
+        and if push is some(kind) {
+          kind.is_on_load == (servo.controls_force() and -1 <= servo.setpoint - force <= 1)
+            and kind.is_brisk == (frame.position - old frame.position >= 0.0003)
+        }
     }
   }
 
@@ -251,6 +250,8 @@ pub fn Run.tick(edit self, edit frame: Frame) {
   frame.drive(travel)
   prove if asks_at_most(old @servo, frame.limit) and not was_overloaded { not frame.is_overloaded }
   @time = after_tick(@time)
+  motion = Motion { asked: travel, moved: frame.position - started_at, was_overloaded }
+  effort = Effort(@servo, motion, frame.force)
 
   spec reading = Reading { force: frame.force, deflection: frame.deflection() }
   prove every point in @gauge.curve {
@@ -260,12 +261,10 @@ pub fn Run.tick(edit self, edit frame: Frame) {
     stays_borne(old frame, frame, point.reading)
   }
 
-  @gauge.observe(frame.force, frame.deflection(), @servo.is_unloading(travel))
+  @gauge.observe(frame.force, frame.deflection(), effort.is_unloading)
   prove @gauge.is_within(frame.carton.design.stiffness)
   if frame.force > @dips.peak { @peak_deflection = frame.deflection() }
-  is_pushing = not was_overloaded and @servo.is_pushing(travel, frame.force)
-  outruns_creep = frame.position - started_at >= brisk_travel
-  @dips.observe(frame.force, is_pushing, @servo.is_on_load(frame.force), outruns_creep)
+  @dips.observe(frame.force, effort.push)
 
   // A test that begins overloaded may go on for as long as it's backing off.
   if frame.is_overloaded { @servo.ease_to(frame.force) }

@@ -1,5 +1,5 @@
 // The control loop, which works out how far to move the crosshead in each tick of a ramp or a hold.
-// Like a real one, it knows only what the press's sensors read, and nothing about the carton.
+// Like a real one, it knows only what the press's sensors read, and not which carton is in it.
 import ./carton
 import ./frame { Limit }
 import ./units { Force, Mm, MmPerMinute, Newtons, NewtonsPerSecond, Position, Seconds, tick }
@@ -27,10 +27,6 @@ const assumed_stiffness =
 
 // The loop aims this far below the limit, so that no rounding can take a reading over it.
 const limit_margin: Newtons = 0.01
-
-// At this speed, a ramp outruns any creep. Only its last tick may not, since that goes just what's
-// left of the way.
-const brisk_speed: Speed = 1.8
 
 pub type Servo {
   pub readonly leg: Leg,
@@ -165,20 +161,6 @@ fn Servo.travel_to_setpoint(self, force: Force) -> Mm {
 // Even a ramp that eases off has to push if the carton sinks away from under it.
 pub fn Servo.has_to_push(self, force: Force) -> Bool {
   @squeezes or (@controls_force() and force < @setpoint - force_tolerance)
-}
-
-// Whether a fall in force would be the carton's doing, after a tick that moved the crosshead by
-// `travel`.
-pub fn Servo.is_pushing(self, travel: Mm, force: Force) -> Bool {
-  if @leg is :ramp_position(_, speed) and speed >= brisk_speed { return travel > carton.max_creep }
-
-  travel >= 0 and @has_to_push(force)
-}
-
-// Whether the press is taking force off, and isn't loading the carton or standing still. A slow
-// force ramp does that even while it follows a creeping carton down.
-pub fn Servo.is_unloading(self, travel: Mm) -> Bool {
-  not @squeezes and (travel < 0 or @controls_force())
 }
 
 pub fn Servo.is_done(self, position: Position, force: Force) -> Bool {

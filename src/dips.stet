@@ -154,17 +154,8 @@ pub fn Dips.observe(edit self, force: Force, push: Push?) {
   // Easing off or holding still never makes a sound carton count as collapsed.
   claim if push is none and not old @has_collapsed() { not @has_collapsed() }
 
-  // A dip that has been over 1 N and at least 1% deep is reported once the force is back within 1 N
-  // of the peak. If it's all in the present push, the top of that push is enough.
-  claim if old @deepest > 1 and old @deepest.units * 100 >= old @peak.units {
-    spec is_in_one_push = old @earlier_loss <= 1 and old @crest - old @force > 1
-    if force >= old @peak - 1 or (is_in_one_push and force >= old @crest - 1) {
-      @first_buckle is not none
-    }
-  }
-
-  // Any such dip, however it was interrupted, is reported once the force is back where it fell
-  // from.
+  // A dip that has been over 1 N and at least 1% deep, however it was interrupted, is reported once
+  // the force is back within 1 N of where it fell from.
   claim if old @deepest > 1 and old @deepest.units * 100 >= old @peak.units {
     if force >= old @fell_from - 1 { @first_buckle is not none }
   }

@@ -42,7 +42,7 @@ pub type Run {
 
   // A test only ends in a collapse if its last force is below its peak by the chosen threshold.
   claim if @ending == :collapse {
-    (@dips.peak - @dips.force).units * 1000 >= @plan.settings.threshold.units * @dips.peak.units
+    (@dips.peak - @dips.force()).units * 1000 >= @plan.settings.threshold.units * @dips.peak.units
   }
 
   // No test goes on after a collapse, or ends in one that the curve doesn't show.
@@ -52,7 +52,7 @@ pub type Run {
 // The test has kept up with the press: nothing else has moved it, and all that the test has read
 // came from the carton that's in it.
 pub spec fn Run.is_following(self, frame: Frame) -> Bool {
-  @dips.force == frame.force
+  @dips.force() == frame.force
     and @servo.is_on_course(frame.position)
     and @gauge.is_within(frame.carton.design.stiffness)
     and every point in @gauge.curve {
@@ -95,7 +95,7 @@ spec fn unloads(servo: Servo, before: Frame, after: Frame) -> Bool {
 
 pub fn Run.new(take plan: Plan, frame: Frame) -> Run {
   // The curve begins at the press's present readings.
-  claim result.dips.force == frame.force and result.dips.peak == frame.force
+  claim result.dips.force() == frame.force and result.dips.peak == frame.force
   claim result.peak_deflection == frame.deflection() and result.is_following(frame)
   claim result.dips.dip() == 0 and result.dips.first_buckle is none
   claim result.servo.setpoint == frame.force
@@ -116,7 +116,7 @@ pub fn Run.tick(edit self, edit frame: Frame) {
   claim if @ending is none { @is_following(frame) }
 
   // The curve that's judged is the load cell's.
-  claim @dips.force == frame.force and @dips.peak == max(old @dips.peak, frame.force)
+  claim @dips.force() == frame.force and @dips.peak == max(old @dips.peak, frame.force)
 
   // The peak's deflection is the carton's, in the first tick that read that force.
   claim @peak_deflection

@@ -45,7 +45,7 @@ fn run_with(design: Design, take steps: List<Step>, threshold: Threshold = 20) -
 test "a crush goes through the buckle, and ends at the collapse" {
   run = run_with(steady, [each(crush, :once(:ramp_force(5000, 100)))])
   expect run.ending == :collapse
-  expect 2997 < run.dips.peak <= 3000 and 2380 < run.dips.force <= 2400
+  expect 2997 < run.dips.peak <= 3000 and 2380 < run.dips.force() <= 2400
   expect (run.peak_deflection - 11.552).abs() < 0.011
   expect run.dips.first_buckle is some(buckle)
     and 1797 < buckle.force <= 1800
@@ -127,7 +127,7 @@ test "a carton creeps to collapse under a load that it bore at first" {
 
 test "a carton that creeps away faster than the plate comes down has collapsed" {
   run = run_with(creeping_wall, [:once(:ramp_force(2900, 500)), :once(:ramp_position(20, 0.01))])
-  expect run.ending == :collapse and 2310 < run.dips.force < 2320
+  expect run.ending == :collapse and 2310 < run.dips.force() < 2320
 }
 
 test "a collapse is found when it's spread over many small pushes" {
@@ -138,14 +138,14 @@ test "a collapse is found when it's spread over many small pushes" {
   }
 
   run = run_with(single_wall, steps)
-  expect run.ending == :collapse and 2350 < run.dips.force <= 2400
+  expect run.ending == :collapse and 2350 < run.dips.force() <= 2400
 }
 
 test "strength that creep took while the press stood still counts once the carton gives way" {
   (threshold, left): (Threshold, units.Force) = each((20, 2400), (78, 660))
   steps: List<Step> = [:once(:ramp_position(12, 60)), :once(:hold(:position, 120)), crush]
   run = run_with(creeping_wall, steps, threshold)
-  expect run.ending == :collapse and left - 5 < run.dips.force <= left
+  expect run.ending == :collapse and left - 5 < run.dips.force() <= left
 }
 
 test "a force that can't be reached ends the test at the bottom of the stroke" {
@@ -244,7 +244,7 @@ fn Move.step(self) -> Step {
 test "no sequence makes a dip of 8% into one of 9%, or hides the real collapse" (moves: [Move; 8]) {
   run = run_with(single_wall, moves.map(move => move.step()) + [crush], threshold: 9)
   expect run.ending == :collapse and run.step == moves.size
-  expect 2990 < run.dips.peak <= 3000 and 2715 < run.dips.force <= 2730
+  expect 2990 < run.dips.peak <= 3000 and 2715 < run.dips.force() <= 2730
 }
 
 // Eases the load down from `from`, and holds it for a second on each stair.
@@ -520,7 +520,7 @@ test "a real buckle and collapse are found in brisk ramps that each end in a sho
   expect run.ending == :collapse and 2995 < run.dips.peak <= 3000
 
   // It ends in the tick that loses the threshold, and no tick loses 2.6 N.
-  expect run.dips.force * 5 <= run.dips.peak * 4 < (run.dips.force + 2.6) * 5
+  expect run.dips.force() * 5 <= run.dips.peak * 4 < (run.dips.force() + 2.6) * 5
   expect run.dips.first_buckle is some(buckle)
     and 1795 < buckle.force <= 1800
     and 135 < buckle.depth <= 144
@@ -529,6 +529,6 @@ test "a real buckle and collapse are found in brisk ramps that each end in a sho
 test "a real buckle and collapse are found in ramps that only just outrun creep" {
   steps = List.filled_by(3000, i => Step.once(:ramp_position(Mm.units((i + 1) * 168), 600)))
   run = run_with(Design { ..creeper, buckle: 500, peak: 600, creep: 0 }, steps)
-  expect run.ending == :collapse and 599 < run.dips.peak <= 600 and 479 < run.dips.force <= 480
+  expect run.ending == :collapse and 599 < run.dips.peak <= 600 and 479 < run.dips.force() <= 480
   expect run.dips.first_buckle is some(buckle) and 499 < buckle.force and 49 < buckle.depth <= 50
 }

@@ -70,6 +70,11 @@ pub spec fn Frame.is_at_strength(self, carton: Carton) -> Bool {
   any plate: Position { @is_near(plate) and carton.strength_at(plate) == @force }
 }
 
+// Whether the crosshead would have to come down at 1.8 mm/min or more, to get here in one tick.
+pub spec fn Frame.is_briskly_below(self, earlier: Position) -> Bool {
+  @position - earlier >= 0.0003
+}
+
 pub fn Frame.new(design: Design) -> Frame { Frame { carton: Carton(design) } }
 
 // Spends one tick moving as much of `travel` as the press can. Down is positive.
@@ -98,7 +103,7 @@ pub fn Frame.drive(edit self, travel: Mm) {
   }
 
   // Relaxing can't keep the force from rising at 1.8 mm/min, so then the carton can bear no more.
-  claim if @position - old @position >= 0.0003 and @force <= old @force and old @force > 0 {
+  claim if @is_briskly_below(old @position) and @force <= old @force and old @force > 0 {
     @is_at_strength(old @carton)
   }
 

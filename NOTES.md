@@ -33,10 +33,10 @@
 - An overloaded press runs a test that begins by backing off or holding its position. That test ends as `overload` at its first step that would push, which includes a force hold. If the carton relaxes faster than a falling force ramp there, the ramp goes on from the force that's left, so it ends early.
 
 ### Reading the curve
-- **Pushes.** A force step never pushes while the crosshead is going up, and an overloaded press never pushes at all. Creep keeps a controlled force up to 0.6 N short of its load. So if a push ends within 1 N of its load and of its own highest force, what it lost doesn't count toward a dip.
+- **Pushes.** README.md says what a push is. A force step never pushes while the crosshead is going up, and an overloaded press never pushes at all. Creep keeps a controlled force up to 0.6 N short of its load. So if a push ends within 1 N of its load and of its own highest force, what it lost doesn't count toward a dip.
 - **Dips.** A dip falls from the force at which it began, even if the test bore more earlier on, and it's won back as the force returns to there. So a box that's loaded to 4100 N, eased to 4000 N and held there reports a buckle of 4000 N, though a collapse is still judged against 4100 N. Once a dip is over 1 N, later falls belong to it, and bearing a load that I lowered meanwhile isn't a recovery.
 - **Buckles.** A dip has to be at least 1% of the test's peak deep, and the force may come back in any kind of step. A dip of 1 N or less has to pass the peak. One that's still there when the test ends isn't a buckle.
-- **Stiffness.** Small rises add up across a hold, but not across unloading, which gives no stiffness itself. The press unloads in a position ramp that goes up, and all through a falling force ramp, even one that follows a creeping carton down.
+- **Stiffness.** A rise counts even below the test's starting load or an earlier peak, until the force comes back to where it began. Small rises add up across a hold, but not across unloading, which gives no stiffness itself. The press unloads in a position ramp that goes up, and all through a falling force ramp, even one that follows a creeping carton down.
 
 ### Lots
 - A test that ends before it touches the carton gives a strength of 0 N, and so a stack of one box.

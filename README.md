@@ -1,15 +1,69 @@
 # Carton Crush Tester
 
-A simulated press that lab software drives over TCP. It squeezes made-up cartons by force or by distance, subtracts its own flex, and tells a harmless first buckle from a collapse. From a lot of crushed cartons, it works out how high they can be stacked.
+This program simulates a press that crushes cardboard cartons, so that a packaging designer can learn how high boxes can be stacked. Lab software drives it over TCP, with one line of text for each command. It squeezes made-up cartons by force or by distance, subtracts its own flex, and tells a harmless first buckle from a collapse.
+
+## From cartons to a stack
+
+Build the server, and start it at 100 times real speed.
 
     stet build
     tmp/main --listen 127.0.0.1:9000 --speed 100
 
-`--speed` is simulated seconds for each real one (1 to 1000, and 1 by default). `--buffer` is how many samples are kept (up to a million, and 100,000 by default). All connections share one press and its lots. There's no sign-in, and nothing is saved.
+In a second terminal, connect to it with any program that sends lines over TCP.
 
-## A session
+    nc 127.0.0.1 9000
 
-This crushes one carton, and then cycles a damp one and leaves it under load until it gives way. Send the lines after `>`.
+If you don't have `nc`, this does the same in bash.
+
+    (cat <&3 & cat >&3) 3<>/dev/tcp/127.0.0.1/9000
+
+Now send each line that follows a `>`, without the `>`. The other lines are the replies, and `…` stands for the rest of a status. If you're silent for a minute, the server hangs up, and you can connect again and carry on.
+
+This crushes three cartons as a *lot* named `A`, and asks how high to stack them at 12 kg a box, with a safety factor of 4.
+
+    > carton single-wall lot=A
+    ok specimen=1
+    > run ramp position 50 at 12.7
+    ok test=1 first=0
+    > wait 60
+    ok state=idle …
+    > retract
+    ok
+    > wait 60
+    ok state=idle …
+    > carton single-wall peak=2800 lot=A
+    ok specimen=2
+    > run ramp position 50 at 12.7
+    ok test=2 first=671
+    > wait 60
+    ok state=idle …
+    > retract
+    ok
+    > wait 60
+    ok state=idle …
+    > carton single-wall lot=A peak=3300
+    ok specimen=3
+    > run ramp position 50 at 12.7
+    ok test=3 first=1296
+    > wait 60
+    ok state=idle …
+    > specimens A
+    ok count=3
+    1 collapsed 1 2999.809 11.551236
+    2 collapsed 2 2799.983 10.752068
+    3 collapsed 3 3299.756 12.751025
+    > report A
+    ok collapsed=3 mean=3033.183 sd=251.552 min=2799.983 max=3299.756
+    > stack A mass=12 factor=4
+    ok boxes=6 load=588.399 weakest=2
+
+So they stack six high. The five upper boxes weigh 588.399 N, and four times that is within the 2799.983 N that specimen 2 bore.
+
+If you leave off `lot=`, send `join A` at any time before you put in the next carton, and its crush still counts.
+
+## A closer look at a test
+
+On a new server, this crushes one carton and reads its result and two of its samples. It then cycles a damp one, and leaves it under load until it gives way.
 
     > carton single-wall
     ok
@@ -36,39 +90,9 @@ This crushes one carton, and then cycles a damp one and leaves it under load unt
     > result
     ok test=2 ending=collapse step=3 time=617.55 peak=1299.757 peak_deflection=8.002617 stiffness=300.0 buckle=997.885 buckle_dip=47.598
 
-## From cartons to a stack
+## The server
 
-On a new server, this crushes three cartons as lot `A`, and asks how high to stack them at 12 kg a box, with a safety factor of 4.
-
-    > carton single-wall lot=A
-    ok specimen=1
-    > run ramp position 50 at 12.7
-    ok test=1 first=0
-    > wait 60
-    ok state=idle …
-    > retract
-    ok
-    > wait 60
-    ok state=idle …
-    > carton single-wall peak=2800 lot=A
-    ok specimen=2
-    … run, wait, retract and wait, as before …
-    > carton single-wall lot=A peak=3300
-    ok specimen=3
-    … run and wait, as before …
-    > specimens A
-    ok count=3
-    1 collapsed 1 2999.809 11.551236
-    2 collapsed 2 2799.983 10.752068
-    3 collapsed 3 3299.756 12.751025
-    > report A
-    ok collapsed=3 mean=3033.183 sd=251.552 min=2799.983 max=3299.756
-    > stack A mass=12 factor=4
-    ok boxes=6 load=588.399 weakest=2
-
-So they stack six high. The five upper boxes weigh 588.399 N, and four times that is within the 2799.983 N that specimen 2 bore.
-
-If you leave off `lot=`, send `join A` at any time before you put in the next carton, and its crush still counts.
+`--speed` is the number of simulated seconds in each real one (1 to 1000, and 1 by default). `--buffer` is how many samples are kept (1 to a million, and 100,000 by default). All connections share one press and its lots. There's no sign-in, so anyone who can reach the port may drive the press. Nothing is saved when the server stops.
 
 ## The protocol
 
@@ -105,7 +129,7 @@ A force hold that comes straight after a force ramp, cycle or hold keeps that st
 
 MODE is `position` (0 to 100 mm, at up to 600 mm/min) or `force` (0 to 10,000 N, at up to 5000 N/s). The settings are `threshold`, the percentage of its peak that a carton has to lose to have collapsed (1 to 100, and 20 by default), and `interval`, the time between samples (from 0.01, and 0.1 by default).
 
-A result's `ending` is `completed`, `collapse`, `overload`, `end_of_stroke` or `stopped`, or `none` while the test runs. `stiffness` is the steepest rise of at least 20 N anywhere in that test's curve, in N/mm. `buckle` is the force before the first dip that the carton recovered from, by getting back to within 1 N of that force, and `buckle_dip` is how many newtons deep that was. Those three are `none` until they're seen.
+A result's `ending` is `completed`, `collapse`, `overload`, `end_of_stroke` or `stopped`, or `none` while the test runs. `peak` is its highest force, and `peak_deflection` is from the first reading of that force. `stiffness` is the steepest rise of at least 20 N anywhere in that test's curve, in N/mm. `buckle` is the force before the first dip that the carton recovered from, by getting back to within 1 N of that force, and `buckle_dip` is how many newtons deep that was. Those three are `none` until they're seen.
 
 ### Samples
 
@@ -132,7 +156,7 @@ These commands work while the press is busy or overloaded, and never move it.
 
 | Command | What it does |
 |-|-|
-| `join LOT` | Makes the carton that's in the press the lot's next specimen, and gives `ok specimen=N`. Every test that has ended on that carton counts at once, and one that's running counts when it ends. A carton that's already in a lot, even this one, is `in_lot`. If you `forget` that lot, it can join another, where it starts out included. |
+| `join LOT` | Makes the carton that's in the press the lot's next specimen, and gives `ok specimen=N`. Every test that has ended on that carton counts at once, as if it had been put in with `lot=`, and one that's running counts when it ends. A carton that's already in a lot, even this one, is `in_lot`. If you `forget` that lot, it can join another with all of its tests, and starts out included there. |
 | `lots` | Gives `ok count=N`, and then each lot's name on a line, oldest first. |
 | `specimens LOT` | Gives `ok count=N`, and then a line of `number state test strength deflection` for each. The test is the earliest with that peak, and the deflection is its `peak_deflection`. All three are `none` until a test has ended. |
 | `exclude LOT N` | Sets a spoiled specimen aside. It shows as `excluded`, and reports and stacks leave it out. Its tests are still recorded. |
@@ -165,76 +189,43 @@ The speed that you choose matters in three ways too.
 
 ## What's proved
 
-The proofs cover the press and the figures that it keeps. Getting your command to the right rule, carton or lot, and the answer back to you, is only tested. The numbers are those of the rules in NOTES.md. A *tick* is the 0.01 s from one reading to the next.
+The compiler proves these rules of the press and its figures, for every carton and plan. A *tick* is the 0.01 s from one reading to the next.
 
-**Overload and backing off (1, 2, 11, 18)**
-- Once it reads a force over the limit that you set, the press goes no further down until it's reset. A test that overloads the press ends in that same tick.
-- A force ramp, cycle or hold whose load is within the limit never trips the overload, on any carton. That it gets to such a load is only tested.
-- The force never rises while the crosshead stands still, in a test or on an idle press. So standing still never trips the overload.
-- The press never refuses to retract, and then rises at full speed until it's at the top or is stopped. The overload stop never blocks the crosshead from rising. That an overloaded press will run a test that backs off is only tested.
-- While the press is overloaded, a test never aims for more than 1 N above the present force, so a reset causes no jolt.
-- An idle press that isn't overloaded takes any plan.
+**Overload**
+- Once the press reads a force over your limit, it goes no further down until it's reset, and a test that overloads it ends in that tick. While it's overloaded, no test aims for more than 1 N above the present force, so a reset causes no jolt.
+- A force step whose load is within the limit never overloads the press. Nor does standing still, since the force never rises then.
+- The press never refuses to retract, and then rises at full speed until it's at the top or is stopped. When it's idle and not overloaded, it takes any plan.
 
-**Collapse (3, 4, 17)**
+**Collapses and buckles**
 
-A *dip* is force that's lost while the press *pushes*, which it does in a position ramp that goes down, a force hold or a rising force ramp. A falling force ramp only pushes once the carton has sunk over 1 N below it. A carton *gives way* when the crosshead comes down on it at 1.8 mm/min or more, and its force doesn't rise.
-- A test only ends in a collapse if its last force is below its peak by at least your threshold. The carton also has to be giving way, or to have a dip that deep.
-- A carton that gives way really can bear no more at that deflection. It isn't just relaxing.
-- A dip only grows while the press pushes. So none grows as the crosshead rises, in a position hold, or while the force follows a ramp that eases it off.
-- In a position ramp or cycle of 1.8 mm/min or more, however short, a dip only grows if the carton really can bear no more at that deflection. So relaxing there never adds to a buckle or a collapse.
-- Losses add up from one push to the next. Only a loss of up to 1 N is dropped, if a force step's push ends within 1 N of its load.
-- Once the force is back where a dip began, at most 1 N of that dip still counts.
-- A test ends in the tick that its dip reaches the threshold, or that its carton gives way that far below the peak. The crosshead then stays where it is until the next test or retraction, and the result doesn't change.
+The press *pushes* in a position ramp that goes down, a force hold or a rising force ramp. A falling force ramp only pushes once the carton has sunk over 1 N below it. A *dip* is the force that's been lost in pushes, and not won back. A carton *gives way* when the crosshead comes down on it at 1.8 mm/min or more, and its force doesn't rise.
+- A test ends as soon as a dip reaches your threshold, or the carton gives way that far below the test's peak. Nothing else is called a collapse. Once any test has ended, the crosshead stays still until the next test or retraction, and the result doesn't change.
+- Force that you take off yourself is never a dip. Losses add up from one push to the next, apart from up to 1 N when a push ends on its load. Once the force is back where a dip began, at most 1 N of it still counts.
+- If a carton gives way, or its dip grows in a position ramp of 1.8 mm/min or more, it really can bear no more. It isn't just relaxing.
+- If a dip is over 1 N and at least 1% of the peak, and the force gets back to within 1 N of where it fell from, the test reports a buckle. None is reported until the force rises back that far, and it never changes. Its depth is one that a dip really reached, and if that's over 1 N, its force is within 1 N of the reading where the dip began.
 
-In other steps, it isn't proved that a dip means damage, either for a collapse or for a buckle. A sound carton's relaxing can count as a dip under a very slow ramp.
+It isn't proved that every dip is damage, or that all damage shows as a dip. Strength that creep takes under a lighter load or a still crosshead only counts once the carton gives way, so a buckle that it crept through can go unreported. A ramp of 1.8 mm/min or more also doesn't push in its last tick, if that goes 0.000167 mm or less, so don't crush in ramps that short.
 
-Nor is it proved that all damage shows as a dip. Strength that creep takes under a lighter load, or while the press stands still, only counts once the carton gives way. So a slow crush can miss a collapse, and a buckle that the carton crept through can go unreported. The same goes for force that's lost in the last tick of a ramp of 1.8 mm/min or more, if that tick goes no further than a carton can creep (0.000167 mm). So don't crush in ramps that short.
+**Steps and readings**
+- A test only moves on from a ramp at its target position, or within 1 N of its target force. A force hold aims for the load of a force step before it, or else for the force that it began with.
+- A test takes one sample at each interval and one when it ends by itself, and nothing else adds any. The buffer gives them back in order, and counts exactly those that it has lost.
+- The deflection is the position less 1 mm for each 10,000 N, which is within 2 nm of how far the carton is really squeezed. A dent never shrinks.
+- `stiffness` is the slope of the test's steepest uninterrupted rise of 20 N, and is never over 0.1% steeper than the carton.
 
-**Ramps and holds (10)**
-- A test only moves on from a ramp when it's at the target position, or within 1 N of the target force.
-- A force hold aims for the load of the force step before it, from start to end. If it opens a test or follows a position step, it aims for the force that it began with. That the press really keeps to that load, and that a split hold gives the same curve and result, is only tested.
+**Lots and stacks**
+- A test counts as it ends, and only for the carton that it was run on. A specimen's strength is its highest peak up to its first collapse. That's never more than it really bore, and never changes once it has collapsed or left the press.
+- The carton in the press can join a lot just when it's in none and there's room, and it brings its own tests. It's never in two. Joining, excluding, including and forgetting change only what they name, and never touch the press or its test.
+- A lot gives a stack just when it has three or more collapsed or unbroken specimens. The exact bottom load, times your factor, is within the strength of each, and one more box would be too much for the weakest.
 
-**Samples (5)**
-- A test takes one sample at each interval and one when it ends by itself, with that tick's readings. Nothing else adds one.
-- The buffer gives back the samples that were put in it, in order. It skips only those that no longer fit, and counts them exactly.
-
-**Deflection and dents (6, 7)**
-- The deflection is the position less 1 mm for each 10,000 N. That's within 2 nm of how far the carton is really squeezed. Each sample has that figure, and `peak_deflection` has it from the first tick that read the peak.
-- A carton's dent never shrinks, and the carton doesn't touch a plate that's above it.
-
-**Stiffness (8)**
-- `stiffness` is the slope of the test's steepest stretch, to the nearest 0.1 N/mm, and is `none` only if there's no stretch. A stretch runs from any reading to the first that's 20 N higher, if the deflection has grown, and the force neither came back to its start nor was taken off in between.
-- It's never over 0.1% steeper than the carton. That it isn't too soft either is only tested. Creep makes a rise under a heavy load read soft, by 5% for a damp box that's near its peak at 12.7 mm/min, and by more if it's slower.
-
-**Buckles (9)**
-- If a dip is over 1 N and at least 1% of the peak, and the force then gets back to within 1 N of where it fell from, the test reports a buckle.
-- A buckle is only reported once the force rises back that far, and it never changes afterward.
-- `buckle` is within 1 N of the test's own reading where the dip began, and `buckle_dip` is a depth that a dip really reached.
-
-**Lots and stacks (12 to 15)**
-- A test counts as it ends, however it ends, and only for the carton that's in the press. The carton can't be changed during a test, and a new one is an untested specimen, or in no lot. One that's refused changes nothing.
-- A specimen's strength is the highest peak of its ended tests up to its first collapse, from the earliest test on a tie. It's never more than the load cell has read on that very carton, and it never changes once the specimen has collapsed or left the press.
-- The carton in the press can join a lot just when it's in none and there's room, whatever the press is doing. It becomes a new, included specimen, with the state and strength that its own ended tests give it, even those from a lot that was forgotten.
-- Joining changes no other specimen, and nothing about the press, its test, the result or the samples. A join that's refused changes nothing at all.
-- A carton is in one lot at most. It only becomes a specimen while it's in no lot, and only leaves a lot once its specimen there is gone.
-- Excluding or including changes only that specimen's mark, and forgetting removes only that lot. None of them touches the press or its test.
-- A lot gives a stack just when it has at least three collapsed or unbroken specimens that aren't excluded.
-- The exact bottom load, times the factor, is within the strength of every such specimen, and one more box would be too much for the weakest. `weakest` is the first with the lowest strength, and `load` is the exact load to the nearest 0.001 N.
-
-**Stopping (16)**
-- The press counts an interruption just when a `stop` or `retract` finds it testing or retracting, and nothing else changes that count.
-- Once a connection's `wait` has ended as `interrupted`, none of its commands is carried out. That each `wait` notices an interruption, and does so at once, is only tested.
-
-**Crashes**
-- No arithmetic or index in this program's own code can fail, apart from counters and a test's clock, which would need thousands of years. Those are checked at run time, as is that each step of a plan has something to do.
+**Interruptions and crashes**
+- The press counts an interruption just when a `stop` or `retract` finds it busy. Once a `wait` has ended as `interrupted`, none of that connection's later commands is carried out.
+- No arithmetic or index in this program's own code can fail, apart from counters and clocks that would need thousands of years. That each step of a plan has something to do is checked at run time.
 
 ## What's only tested
 
-- That an idle, raised press accepts a `carton`, and really puts in a fresh one with the properties that you gave. The proofs are about whichever carton is in the press.
-- The shapes of the cartons' curves, and their creep.
-- The control loop's rates and smooth changes of mode, and that a test follows its steps in order, gets to the end of each ramp and times each hold.
-- That the force's lag behind creep stays within the 1 N that's allowed for it.
-- Which force a buckle of 1 N or less is said to have fallen from.
-- The order of lots, the numbers of specimens, and the room for a `carton`. So is which error a refused `join` gives.
-- A lot's report, apart from the rounding of its mean and of its square root, which is proved.
-- Keeping time, and all of the protocol, including that replies show the right numbers and states.
+- Getting your command to the right rule, carton or lot, and the right answer back to you, is only tested. So are keeping time, and that each `wait` notices an interruption at once.
+- So are the cartons' curves and creep, and that `carton` really puts in a fresh one with the properties that you gave.
+- Tests show that a plan follows its steps in order, at their rates and with no jolt between them. They also show that it reaches each target, keeps each load to within 1 N, times each hold, and gives the same result if a force hold is split in two.
+- That an overloaded press will run a test that backs off is only tested.
+- So are the force that's reported for a buckle of 1 N or less, and that `stiffness` isn't too soft. Creep does make it read soft under a heavy load, by 5% for a damp box that's near its peak at 12.7 mm/min, and by more if it's slower.
+- Tests cover the order of lots, the numbers of specimens, the room for a `carton`, and which error a refused `join` gives. They also cover a lot's report, of which only the rounding is proved.

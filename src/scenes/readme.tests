@@ -10,7 +10,33 @@ with scenarios
 
 // ## Examples
 
-test "the session in README.md gives the replies that it shows" {
+test "README.md's way from cartons to a stack gives the replies that it shows" {
+  cartons = [("lot=A", 0), ("peak=2800 lot=A", 671), ("lot=A peak=3300", 1296)]
+  with_server(speed: 100, scenario: () => {
+    expect send("a", "lots") == "ok count=0"
+    for index, (properties, first) in cartons {
+      if index > 0 {
+        expect send("a", "retract") == "ok" and send("a", "wait 60").starts_with("ok state=idle ")
+      }
+
+      expect send("a", "carton single-wall {properties}") == "ok specimen={index + 1}"
+      expect send("a", "run ramp position 50 at 12.7") == "ok test={index + 1} first={first}"
+      expect send("a", "wait 60").starts_with("ok state=idle ")
+    }
+
+    expect send("a", "specimens A").lines() == [
+      "ok count=3",
+      "1 collapsed 1 2999.809 11.551236",
+      "2 collapsed 2 2799.983 10.752068",
+      "3 collapsed 3 3299.756 12.751025",
+    ]
+    expect send("a", "report A")
+      == "ok collapsed=3 mean=3033.183 sd=251.552 min=2799.983 max=3299.756"
+    expect send("a", "stack A mass=12 factor=4") == "ok boxes=6 load=588.399 weakest=2"
+  })
+}
+
+test "README.md's closer look at a test gives the replies that it shows" {
   with_server(speed: 1000, scenario: () => {
     expect outcome_of("threshold=20 ramp position 50 at 12.7")
       == "ok test=1 ending=collapse step=1 time=67.06 peak=2999.809 peak_deflection=11.551236"

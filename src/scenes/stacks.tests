@@ -33,20 +33,6 @@ test "a stack takes three tested specimens" {
   })
 }
 
-test "three crushed specimens give a report and a stack" {
-  with_server(speed: 100, scenario: () => {
-    expect send("a", "lots") == "ok count=0"
-    crush_three_specimens()
-    expect stack_of_a() == stack_of_six and send("a", "report A") == report_of_three
-    expect send("a", "specimens A").lines() == [
-      "ok count=3",
-      "1 collapsed 1 2999.809 11.551236",
-      "2 collapsed 2 2799.983 10.752068",
-      "3 collapsed 3 3299.756 12.751025",
-    ]
-  })
-}
-
 test "a lightly loaded specimen holds the stack down, and is only reported once it's crushed" {
   with_server(speed: 100, scenario: () => {
     crush_three_specimens()

@@ -64,7 +64,7 @@ pub type Dips {
   history: ProofOnly<History> =
     proof_only(History { curve: [Point { force: 0, dip: 0 }], crest_at: 0, lost_at: 0 }),
 }
-  claim @force() <= @loss.crest and @loss.crest + @loss.earlier <= @loss.won_back_at <= @peak
+  claim @loss.won_back_at <= @peak
   claim @dip() <= @deepest and @buckle_force <= @peak
 
   // It's only below the peak while the force has yet to come back to it.

@@ -11,6 +11,7 @@ import ./servo { Servo }
 import ./units { Force, Mm, MmPerMinute, ticks_per_minute }
 
 const brisk_speed: MmPerMinute = 1.8
+const brisk_travel: Mm = Mm.units(brisk_speed.units * 1000 / ticks_per_minute)
 
 // A tick in which a fall in force would be the carton's doing.
 pub data Push {
@@ -22,21 +23,17 @@ pub data Push {
 pub data Effort { push: Push?, is_unloading: Bool }
 
 // How far down the crosshead was asked to go in a tick, and how far it went.
-pub data Motion { asked: Mm, moved: Travel, was_overloaded: Bool }
-
-type Travel = Mm where -units.stroke <= it <= units.stroke
+pub data Motion { asked: Mm, moved: Mm, was_overloaded: Bool }
 
 // `force` is the reading at the end of the tick.
 pub fn Effort.new(servo: Servo, motion: Motion, force: Force) -> Effort {
-  push = Push {
-    is_on_load: servo.is_on_load(force),
-    is_brisk: speed_of(motion.moved) >= brisk_speed,
+  push: Push? = if is_pushing(servo, motion, force) {
+    Push { is_on_load: servo.is_on_load(force), is_brisk: motion.moved >= brisk_travel }
+  } else {
+    none
   }
 
-  Effort {
-    push: if is_pushing(servo, motion, force) { push } else { none },
-    is_unloading: not servo.squeezes and (motion.asked < 0 or servo.controls_force()),
-  }
+  Effort { push, is_unloading: not servo.squeezes and (motion.asked < 0 or servo.controls_force()) }
 }
 
 fn is_pushing(servo: Servo, motion: Motion, force: Force) -> Bool {
@@ -47,8 +44,4 @@ fn is_pushing(servo: Servo, motion: Motion, force: Force) -> Bool {
     :ramp_position(_, speed) if speed >= brisk_speed => motion.asked > max_creep
     else => motion.asked >= 0 and servo.has_to_push(force)
   }
-}
-
-fn speed_of(travel: Travel) -> MmPerMinute {
-  MmPerMinute.units(travel.units * ticks_per_minute / 1000)
 }

@@ -1,12 +1,7 @@
 import ./servo { Leg }
 
 // A tick of this leg that begins at 5 mm and 1000 N.
-fn effort_in(
-  leg: Leg,
-  travel: Travel,
-  force: Force = 1000,
-  was_overloaded: Bool = false,
-) -> Effort {
+fn effort_in(leg: Leg, travel: Mm, force: Force = 1000, was_overloaded: Bool = false) -> Effort {
   Effort(Servo(leg, 5, 1000), Motion { asked: travel, moved: travel, was_overloaded }, force)
 }
 

@@ -27,12 +27,11 @@ pub type Loss {
 
   // The force at which nothing is lost any more.
   pub readonly won_back_at: Force = 0,
-}
-  claim @force <= @crest
+} where force <= crest and crest + earlier <= won_back_at
 
 pub fn Loss.new() -> Loss { Loss {} }
 
-pub fn Loss.depth(self) -> Newtons { @earlier + @fall() }
+pub fn Loss.depth(self) -> Force { @earlier + @fall() }
 
 // What the present push has lost.
 fn Loss.fall(self) -> Force { @crest - @force }
@@ -46,12 +45,13 @@ pub fn Loss.follow(edit self, force: Force, push: Push?) {
   @is_on_load = push?.is_on_load == true
 
   // The new crest wins back what it can, and only then is it known where the loss starts.
-  @earlier = min(carried, max(@won_back_at - @crest, 0))
+  @won_back_at = max(@won_back_at, @crest)
+  @earlier = min(carried, @won_back_at - @crest)
   if @starts_at_crest() { @won_back_at = @crest + @earlier }
 }
 
 // A fall that was only the force's lag behind its load is dropped.
-fn Loss.left_by_push(self) -> Newtons {
+fn Loss.left_by_push(self) -> Force {
   if @is_on_load and @fall() <= recovery_margin { @earlier } else { @depth() }
 }
 
